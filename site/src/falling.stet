@@ -1,0 +1,102 @@
+// Follows a drop down the pegboard, through every split, to the cups.
+import ./pegboard { Hole, Pegboard, row_count }
+import ./splitting { Units, reach, shaving }
+
+pub const cup_count = 7
+pub const cup_width = 100
+
+// How much wider the gap between two pieces gets as they spring apart.
+const spring = 64
+const middle_x = pegboard.width / 2
+
+// A cup's position in the row, counting from the left.
+pub type Place = Int where 0 <= it < cup_count
+
+// Some liquid that's falling straight down at `x`.
+pub data Piece { units: Units, x: Int } where 0 < x < pegboard.width
+
+// What happens to a piece at the end of its fall.
+pub type Fate =
+  | lands(place: Place)
+  | rolls_off(peg: Hole, onward: Course)
+  | splits(peg: Hole, larger: Course, smaller: Course)
+
+// A piece, and all that becomes of it. These claims hold at every peg on the way down.
+pub type Course { pub readonly piece: Piece, pub readonly fate: Fate }
+  claim match @fate {
+    :lands(place) => place * cup_width <= @piece.x <= (place + 1) * cup_width
+    :rolls_off(_, onward) => @piece.units == 1 and onward.piece.units == 1
+    :splits(_, larger, smaller) =>
+      @piece.units > 1 and larger.piece.units + smaller.piece.units == @piece.units
+  }
+
+// The course of a piece that starts just above `from_row`.
+pub fn trace(board: Pegboard, piece: Piece, from_row: Size = 0) -> Course {
+  decreases max(row_count - from_row, 0)
+  claim result.piece == piece
+  claim terminates
+
+  if from_row >= row_count { return Course { piece, fate: :lands(place_below(piece.x)) } }
+  peg = board.peg_in_way(from_row, piece.x, piece.units)
+    else return trace(board, piece, from_row: from_row + 1)
+
+  (larger, smaller) = strike(piece, peg)
+  onward = trace(board, larger, from_row: from_row + 1)
+  fate: Fate = match smaller {
+    some(shaved) => :splits(peg, onward, trace(board, shaved, from_row: from_row + 1))
+    none => :rolls_off(peg, onward)
+  }
+
+  Course { piece, fate }
+}
+
+// The pieces that leave a peg. The larger stays on the side that the drop came down, and the
+// shaving, if there is one, goes down the other.
+fn strike(piece: Piece, peg: Hole) -> (Piece, Piece?) {
+  proved require -reach(piece.units) < piece.x - peg.x() < reach(piece.units)
+
+  shaved = shaving(piece.units, (piece.x - peg.x()).abs())
+  kept = piece.units - shaved
+  side = if tips_right(piece.x, peg.x()) { 1 } else { -1 }
+  larger = Piece { units: kept, x: peg.x() + side * throw(kept, piece.units) }
+  if shaved == 0 { return (larger, none) }
+  (larger, Piece { units: shaved, x: peg.x() - side * throw(shaved, piece.units) })
+}
+
+// How far from the peg's center a piece comes down. The lighter of two pieces is thrown further.
+fn throw(units: Units, whole: Units) -> Int { reach(units) + spring * (whole - units) / whole }
+
+// Which way something at `x` falls off a point. In a dead heat, it tips toward the board's middle.
+fn tips_right(x: Int, point_x: Int) -> Bool { x > point_x or (x == point_x and x <= middle_x) }
+
+fn place_below(x: Int) -> Place {
+  proved require 0 < x < pegboard.width
+
+  place = x / cup_width
+  if tips_right(x, place * cup_width) { place } else { place - 1 }
+}
+
+// How many of this course's units end up in one cup.
+pub fn Course.units_into(self, place: Place) -> Size {
+  claim result <= @piece.units
+
+  match @fate {
+    :lands(landing) => if landing == place { @piece.units } else { 0 }
+    :rolls_off(_, onward) => onward.units_into(place)
+    :splits(_, larger, smaller) => larger.units_into(place) + smaller.units_into(place)
+  }
+}
+
+// Every unit of a drop ends up in exactly one cup.
+pub proof fn nothing_is_spilled(course: Course) {
+  claim range_list(0, cup_count).sum(place => course.units_into(place)) == course.piece.units
+
+  match course.fate {
+    :lands(_) => {}
+    :rolls_off(_, onward) => nothing_is_spilled(onward)
+    :splits(_, larger, smaller) => {
+      nothing_is_spilled(larger)
+      nothing_is_spilled(smaller)
+    }
+  }
+}
