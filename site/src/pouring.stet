@@ -1,0 +1,87 @@
+// Pours drops through a pegboard into the row of cups, and limits how many may be poured.
+import ./chemistry { Cup, Liquid }
+import ./falling { Course, Piece, cup_count }
+import ./pegboard { Pegboard }
+import ./splitting { Units }
+
+// The dropper stops at the marks on a ruler. At the first and last, the largest drop just fits.
+pub const mark_spacing = 10
+pub const first_mark = 3
+pub const last_mark = 67
+
+pub type Mark = Int where first_mark <= it <= last_mark
+
+// One squeeze of the dropper.
+pub data Drop { liquid: Liquid, units: Units, mark: Mark }
+
+pub fn Drop.x(self) -> Int { @mark * mark_spacing }
+
+pub fn Drop.course(self, board: Pegboard) -> Course {
+  falling.trace(board, Piece { units: @units, x: @x() })
+}
+
+pub type Cups = [Cup; cup_count]
+
+spec fn units_poured(drops: [Drop], liquid: Liquid) -> Int {
+  drops.sum(drop => if drop.liquid == liquid { drop.units } else { 0 })
+}
+
+// The cups after these drops have fallen into fresh ones.
+pub fn cups_after(board: Pegboard, drops: [Drop]) -> Cups {
+  // The cups hold all of each liquid that was poured, and no more.
+  claim result.sum(cup => cup.lemon) == units_poured(drops, :lemon)
+  claim result.sum(cup => cup.soda) == units_poured(drops, :soda)
+
+  var cups = [Cup {}; cup_count]
+  for at, drop in drops {
+    invariant cups.sum(cup => cup.lemon) == units_poured(drops[..at], :lemon)
+    invariant cups.sum(cup => cup.soda) == units_poured(drops[..at], :soda)
+
+    cups = cups_with(cups, drop.liquid, drop.course(board))
+  }
+
+  cups
+}
+
+// The cups after one more drop has run its course.
+pub fn cups_with(cups: Cups, liquid: Liquid, course: Course) -> Cups {
+  claim every place in 0..cup_count {
+    every kind: Liquid {
+      result[place].units_of(kind)
+        == cups[place].units_of(kind) + (if kind == liquid { course.units_into(place) } else { 0 })
+    }
+  }
+
+  claim result.sum(cup => cup.lemon)
+    == cups.sum(cup => cup.lemon) + (if liquid == :lemon { course.piece.units } else { 0 })
+  claim result.sum(cup => cup.soda)
+    == cups.sum(cup => cup.soda) + (if liquid == :soda { course.piece.units } else { 0 })
+
+  proof falling.nothing_is_spilled(course)
+  var filled = cups
+  for place in 0..cup_count { filled[place].add(liquid, course.units_into(place)) }
+
+  filled
+}
+
+// The drops that have been poured so far, of the few that are allowed.
+pub type Pours { pub readonly allowed: Size, pub readonly drops: List<Drop> }
+  claim @drops.size <= @allowed
+
+pub fn Pours.new(allowed: Size) -> Pours { Pours { allowed, drops: [] } }
+
+pub fn Pours.left(self) -> Size { @allowed - @drops.size }
+
+// Returns false if there are no drops left.
+pub fn Pours.add(edit self, drop: Drop) -> Bool {
+  claim result == (old @drops.size < @allowed) and @allowed == old @allowed
+  claim @drops == if result { old @drops + [drop] } else { old @drops }
+
+  if @left() == 0 { return false }
+  @drops.push(drop)
+  true
+}
+
+pub fn Pours.take_back(edit self) -> Drop? { @drops.pop() }
+
+pub fn Pours.clear(edit self) { @drops.clear() }

@@ -1,0 +1,72 @@
+// A puzzle is a pegboard and a row of colors to make on it.
+import ./chemistry { Shade }
+import ./falling { cup_count }
+import ./pegboard { Pegboard }
+import ./pouring { Cups, Drop, Pours, cups_after }
+
+pub const max_par = 4
+
+pub type Pattern = [Shade; cup_count]
+pub type Stars = Int where 1 <= it <= 3
+
+// The pattern is always made by pouring `solution`, so every puzzle can be solved.
+pub type Puzzle {
+  pub readonly board: Pegboard,
+  pub readonly solution: List<Drop>,
+  pub readonly pattern: Pattern,
+}
+  claim 1 <= @solution.size <= max_par
+  claim shows(cups_after(@board, @solution), @pattern)
+  // Fresh cups are purple, so no puzzle starts out solved.
+  claim @pattern.any(shade => shade != :purple)
+
+// This is none if there are too many drops, or if they leave every cup purple.
+pub fn Puzzle.of(board: Pegboard, solution: [Drop]) -> Puzzle? {
+  if not (1 <= solution.size <= max_par) { return none }
+  cups = cups_after(board, solution)
+  var pattern = [Shade.purple; cup_count]
+  for place, cup in cups { pattern[place] = cup.shade() }
+
+  if pattern.all(shade => shade == :purple) { return none }
+  Puzzle { board, solution, pattern }
+}
+
+pub fn shows(cups: Cups, pattern: Pattern) -> Bool {
+  claim result == every place in 0..cup_count { cups[place].shade() == pattern[place] }
+
+  count_matches(cups, pattern) == cup_count
+}
+
+pub fn count_matches(cups: Cups, pattern: Pattern) -> Size {
+  var matches: Size = 0
+  for place, cup in cups {
+    if cup.shade() == pattern[place] { matches += 1 }
+  }
+
+  matches
+}
+
+// How many drops the puzzle was made with.
+pub fn Puzzle.par(self) -> Size { @solution.size }
+
+// The player gets one drop to spare.
+pub fn Puzzle.fresh_pours(self) -> Pours {
+  claim result.drops.is_empty() and result.allowed == @solution.size + 1
+
+  Pours(@par() + 1)
+}
+
+// The stars that these drops earn, or none if they don't make the pattern. The spare drop costs a
+// star, and so does looking at any hints.
+pub fn Puzzle.stars_for(self, drops: [Drop], was_hinted: Bool) -> Stars? {
+  claim (result is not none) == shows(cups_after(@board, drops), @pattern)
+  claim if result is some(stars) { (stars == 3) == (drops.size <= @par() and not was_hinted) }
+
+  if not shows(cups_after(@board, drops), @pattern) { return none }
+  3 - (if drops.size > @par() { 1 } else { 0 }) - (if was_hinted { 1 } else { 0 })
+}
+
+pub proof fn every_puzzle_can_be_won(puzzle: Puzzle) {
+  claim puzzle.solution.size <= puzzle.fresh_pours().allowed
+  claim if puzzle.stars_for(puzzle.solution, false) returns stars { stars == 3 }
+}
