@@ -1,0 +1,80 @@
+import ./chemistry { Cup, Liquid, Shade }
+import ./pouring { Cups, cups_after, first_mark, last_mark }
+import ./puzzles { Pattern }
+
+table letter(shade: Shade) -> Str {
+  :pink    => "P"
+  :magenta => "m"
+  :purple  => "."
+  :blue    => "b"
+  :green   => "G"
+}
+
+test "the recipes ask for the patterns that they're named after" {
+  expect book.size == chapter_size * chapter_titles.size
+  expect book.map(it => "{it.title}: {it.puzzle.pattern.map(shade => letter(shade)).join("")}") == [
+    "Half and half: ..PP...",
+    "Just a shaving: ...Gb..",
+    "Three ways: ..mPm..",
+    "Down the stairs: mPmm...",
+    "Sweet and sour: .PP.GG.",
+    "Back to purple: .P...G.",
+    "Fountain: .mmPmm.",
+    "Blueberry jam: bbbbbbb",
+    "Litmus test: PPm.bGG",
+    "Picnic blanket: .bmbmb.",
+    "Dusk and dawn: mmm.bbb",
+    "Berry tart: ..bPb..",
+    "Cabbage rose: GbmPmbG",
+    "Watermelon: GGbPbGG",
+    "Clown's nose: bbbPbbb",
+    "Sweetheart: Pm.G.mP",
+    "Gingham: mbmbmbm",
+    "Candy stripe: PGPGPGP",
+  ]
+}
+
+// Each different way that one drop can fill the cups.
+fn outcomes(board: Pegboard) -> List<Cups> {
+  var found = List<Cups>()
+  for liquid in Liquid.all {
+    for units in 1..=splitting.max_units {
+      for mark in first_mark..=last_mark {
+        cups = cups_after(board, [Drop { liquid, units, mark }])
+        if not found.has(cups) { found.push(cups) }
+      }
+    }
+  }
+
+  found
+}
+
+// Whether adding exactly `drops` of the choices to these cups can make the pattern.
+fn can_make(pattern: Pattern, cups: Cups, choices: [Cups], drops: Int) -> Bool {
+  if drops == 0 { return puzzles.shows(cups, pattern) }
+  for at, choice in choices {
+    var mixed = cups
+    for place, cup in choice {
+      mixed[place] = Cup { lemon: cups[place].lemon + cup.lemon, soda: cups[place].soda + cup.soda }
+    }
+
+    if can_make(pattern, mixed, choices[at..], drops - 1) { return true }
+  }
+
+  false
+}
+
+test "no recipe can be made in fewer drops than its par" {
+  set_time_limit(120s)
+  for recipe in book {
+    choices = outcomes(recipe.puzzle.board)
+    for drops in 1..recipe.puzzle.par() {
+      expect not can_make(recipe.puzzle.pattern, [Cup {}; 7], choices, drops)
+    }
+  }
+}
+
+test "that search does find a recipe at its par" {
+  puzzle = book[5].puzzle
+  expect can_make(puzzle.pattern, [Cup {}; 7], outcomes(puzzle.board), 2)
+}
