@@ -1,0 +1,21 @@
+// The row of colors that a puzzle asks for, with each one under its cup.
+import icons { Icon }
+
+import ./pouring { Cups }
+import ./puzzles { Pattern }
+import ./wording { balances_for }
+
+pub view Order(pattern: Pattern, cups: Cups) {
+  <ol class="order" aria-label="The colors to make">
+    for place, shade in pattern key place {
+      is_met = cups[place].shade() == shade
+      <li class="{shade.name}" class.met={is_met}>
+        <b>{shade.name}</b>
+        <small>{balances_for(shade)}</small>
+        if is_met {
+          <span class="tick" role="img" aria-label="done"><Icon name={icons.check}/></span>
+        }
+      </li>
+    }
+  </ol>
+}
