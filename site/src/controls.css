@@ -1,0 +1,32 @@
+.dials { display: grid; gap: 0.6rem }
+
+.liquids { display: grid; grid-template-columns: 1fr 1fr; gap: 0.5rem }
+
+.bottle {
+  gap: 0.55rem;
+  height: auto;
+  padding: 0.4rem 0.5rem;
+  border: 2px solid var(--edge);
+  background: none;
+  box-shadow: none;
+  font-weight: 600;
+  line-height: 1.2;
+  text-align: start;
+}
+
+.bottle :global(svg) { width: 1.6rem; height: 1.6rem; color: var(--liquid-edge) }
+.bottle small { display: block; color: inherit; font-weight: 400; opacity: 0.75 }
+.bottle[aria-pressed="true"] { border-color: var(--liquid-edge); background: var(--liquid); color: #2b2040 }
+.bottle[aria-pressed="true"] :global(svg) { color: inherit }
+
+.size { grid-template-columns: auto 1fr 4rem; gap: 0.7rem; align-items: center }
+.size input { width: 100%; min-height: 2rem }
+.size b { text-align: end; white-space: nowrap }
+
+.trigger { display: grid; grid-template-columns: 3.4rem 1fr 3.4rem; gap: 0.5rem }
+.trigger button { height: 3rem; font-size: 1.15rem }
+
+@media (min-width: 800px) {
+  .dials { gap: 0.9rem }
+  .bottle { padding-block: 0.7rem }
+}

@@ -1,0 +1,52 @@
+// The panel that fills, sizes and nudges the dropper.
+import icons { Icon }
+
+import ./kitchen { workbench }
+import ./chemistry { Liquid }
+import ./splitting { max_units }
+import ./wording
+
+pub view Controls(bench: workbench) {
+  <div class="dials {bench.loaded.liquid.name}">
+    <div class="liquids" role="group" aria-label="Liquid">
+      for liquid in Liquid.all { <Bottle bench={bench} liquid={liquid}/> }
+    </div>
+    <label class="size">
+      <span>"Size"</span>
+      <input
+        type="range"
+        aria-label="Size"
+        min="1"
+        max={max_units}
+        value={Int(bench.loaded.units)}
+        on.input={bench.resize(value)}
+      />
+      <b>{bench.loaded.units.with_noun("unit", "units")}</b>
+    </label>
+    <div class="trigger">
+      <button aria-label="Aim left" on.click={bench.aim(bench.loaded.mark - 1)}>
+        <Icon name={icons.chevron_left}/>
+      </button>
+      <button aria-label="Aim right" on.click={bench.aim(bench.loaded.mark + 1)}>
+        <Icon name={icons.chevron_right}/>
+      </button>
+    </div>
+  </div>
+}
+
+view Bottle(bench: workbench, liquid: Liquid) {
+  <button
+    class="bottle {liquid.name}"
+    aria-label={wording.name_of(liquid)}
+    aria-pressed={bench.loaded.liquid == liquid}
+    on.click={bench.choose(liquid)}
+  >
+    <Icon name={if liquid == :lemon { icons.citrus } else { icons.bubbles }}/>
+    <span>
+      {wording.name_of(liquid)}
+      <small>
+        if liquid == :lemon { "+ toward pink" } else { "− toward green" }
+      </small>
+    </span>
+  </button>
+}

@@ -1,0 +1,27 @@
+text { font-weight: 700; text-anchor: middle }
+
+.ruler rect { fill: #e9b97f }
+.ruler path { stroke: #6b4420; stroke-width: 1.5 }
+.ruler text { fill: #6b4420; font-size: 15px }
+
+.pipette { fill: var(--liquid); stroke: var(--board); stroke-width: 2.5; stroke-linejoin: round }
+.collar { fill: #f6eefc }
+
+.bulb { transform-origin: 0 46px; transition: scale 0.15s }
+.bulb.squeezed { scale: 0.7 1 }
+.bulb path { fill: #c93c30 }
+.bulb text { fill: #fff; font-size: 21px }
+
+.hanging { transform-origin: 0 97px; animation: swell 0.35s ease-out }
+.neck { fill: var(--liquid) }
+
+.droplet { fill: var(--liquid) }
+.droplet .glint { fill: #fff; opacity: 0.8 }
+.droplet text { fill: #2b2040 }
+
+.streams { fill: none; stroke: var(--liquid); stroke-linejoin: round; opacity: 0.4 }
+
+.forecast rect { fill: var(--juice); stroke: #fff; stroke-width: 2.5 }
+.forecast text { fill: var(--on-juice); font-size: 23px }
+
+@keyframes swell { from { scale: 0 } }

@@ -1,0 +1,61 @@
+import test_tabs { css, open_tab }
+
+import ./playing { aimed_mark, forecast, point_at_mark }
+
+with test_tabs
+
+test "dragging aims the dropper, and just passing over the board doesn't" {
+  tab = open_tab("/")
+  point_at_mark(tab, 50)
+  expect aimed_mark(tab) == 15
+  tab.pointer_down()
+  expect aimed_mark(tab) == 50
+  point_at_mark(tab, 30)
+  tab.pointer_up()
+  point_at_mark(tab, 60)
+  expect aimed_mark(tab) == 30
+  expect tab.attribute(css(".dropper"), "transform") == "translate(300 0)"
+}
+
+test "the dropper stops at the ends of the ruler" {
+  tab = open_tab("/")
+  point_at_mark(tab, 10)
+  tab.pointer_down()
+  point_at_mark(tab, -2)
+  tab.pointer_up()
+  tab.click("Aim left")
+  expect aimed_mark(tab) == 3
+  point_at_mark(tab, 69)
+  tab.pointer_down()
+  tab.pointer_up()
+  tab.click("Aim right")
+  expect aimed_mark(tab) == 67
+}
+
+test "the guide follows the aim, the size and the liquid" {
+  tab = open_tab("/")
+  expect forecast(tab) == ["cup 2 +8 pink"] and tab.count(css(".streams path")) == 1
+  for _ in 15..28 { tab.click("Aim right") }
+  expect forecast(tab) == ["cup 3 +6 pink", "cup 4 +2 magenta"]
+  expect tab.count(css(".streams path")) == 3
+
+  tab.type("Size", "4")
+  tab.click("Soda water")
+  expect tab.is_visible("4 units") and tab.texts(css(".hanging text")) == ["4"]
+  expect forecast(tab) == ["cup 3 −3 blue", "cup 4 −1 blue"]
+  expect tab.attribute(css("#picture"), "aria-valuetext") == "Mark 28: −3 in cup 3, −1 in cup 4"
+}
+
+test "a touch that's interrupted puts the dropper back, and a second finger doesn't move it" {
+  tab = open_tab("/")
+  tab.finger_down(css("#picture"), 400.0, 300.0)
+  tab.finger_move(css("#picture"), 500.0, 300.0)
+  tab.finger_down(css("#picture"), 100.0, 300.0, finger: 2)
+  expect aimed_mark(tab) == 50
+  tab.cancel_touch()
+  expect aimed_mark(tab) == 15
+
+  tab.finger_down(css("#picture"), 200.0, 300.0)
+  tab.finger_up()
+  expect aimed_mark(tab) == 20
+}
