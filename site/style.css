@@ -52,7 +52,7 @@ body {
 .masthead { grid-area: header }
 .recipe-card { grid-area: card }
 .stage { grid-area: stage }
-.controls { grid-area: controls }
+.controls { grid-area: controls; display: grid; gap: 0.7rem; align-content: start }
 
 .panel {
   padding: 0.7rem 0.9rem;

@@ -1,4 +1,4 @@
-// The panel that fills, sizes and nudges the dropper.
+// The panel that fills, nudges and squeezes the dropper.
 import icons { Icon }
 
 import ./kitchen { workbench }
@@ -26,6 +26,10 @@ pub view Controls(bench: workbench) {
     <div class="trigger">
       <button aria-label="Aim left" on.click={bench.aim(bench.loaded.mark - 1)}>
         <Icon name={icons.chevron_left}/>
+      </button>
+      <button class="primary" disabled={bench.pours.left() == 0} on.click={bench.pour()}>
+        <Icon name={icons.pipette}/>
+        if bench.pours.left() == 0 { "No drops left" } else { "Drop" }
       </button>
       <button aria-label="Aim right" on.click={bench.aim(bench.loaded.mark + 1)}>
         <Icon name={icons.chevron_right}/>

@@ -19,7 +19,9 @@ text { font-weight: 700; text-anchor: middle }
 .droplet .glint { fill: #fff; opacity: 0.8 }
 .droplet text { fill: #2b2040 }
 
-.streams { fill: none; stroke: var(--liquid); stroke-linejoin: round; opacity: 0.4 }
+.streams path { fill: none; stroke: var(--liquid); stroke-linecap: round; opacity: 0.7 }
+.streams circle { fill: var(--board); stroke: var(--liquid); stroke-width: 2 }
+.streams text { fill: var(--liquid) }
 
 .forecast rect { fill: var(--juice); stroke: #fff; stroke-width: 2.5 }
 .forecast text { fill: var(--on-juice); font-size: 23px }

@@ -43,16 +43,22 @@ pub view Droplet(units: Units, at: Point) {
 
   <g class="droplet" transform="translate({at.x.to_fixed(1)} {at.y.to_fixed(1)})">
     <circle r={@size}/>
-    <circle class="glint" cx={-0.42 * @size} cy={-0.5 * @size} r={0.2 * @size}/>
+    <circle class="glint" cx={-0.45 * @size} cy={-0.6 * @size} r={0.14 * @size}/>
     <text font-size={9.0 + 0.65 * @size} dy="0.35em">"{units}"</text>
   </g>
 }
 
-// The paths of a drop's pieces, each as wide as the units that take it.
+// The paths of a drop's pieces, each as wide as the units that take it. Where a piece would
+// split, it is outlined against the peg.
 pub view Streams(flight: Flight) {
   <g class="streams {flight.liquid.name}">
     for i, leg in flight.legs key i {
-      <path d={leg.path()} stroke-width={1.0 + 1.7 * F64(leg.units)}/>
+      <path d={leg.path()} stroke-width={1.0 + 1.3 * F64(leg.units)}/>
+    }
+    for i, leg in flight.legs key i {
+      if leg.stop is :cup(_) or leg.units == 1 { continue }
+      <circle cx={leg.to.x} cy={leg.to.y} r={radius(leg.units)}/>
+      <text x={leg.to.x} y={leg.to.y} dy="0.35em" font-size={14 + leg.units}>"{leg.units}"</text>
     }
   </g>
 }

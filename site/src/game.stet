@@ -4,9 +4,10 @@ import ./controls { Controls }
 import ./order { Order }
 import ./recipes { Recipe }
 import ./stage { Picture }
+import ./tray { Tray }
 
 pub view Game(recipe: Recipe) {
-  live bench = workbench(recipe.puzzle.board, recipe.puzzle.fresh_pours())
+  live bench = workbench(recipe.puzzle.board, recipe.puzzle.fresh_pours(), recipe.puzzle.pattern)
 
   <section class="recipe-card panel">
     <h2>{recipe.title}</h2>
@@ -16,5 +17,8 @@ pub view Game(recipe: Recipe) {
     <Picture bench={@bench}/>
     <Order pattern={recipe.puzzle.pattern} cups={@bench.cups}/>
   </div>
-  <section class="controls panel"><Controls bench={@bench}/></section>
+  <section class="controls panel">
+    <Controls bench={@bench}/>
+    <Tray bench={@bench} has_spare={true}/>
+  </section>
 }

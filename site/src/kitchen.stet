@@ -1,19 +1,70 @@
 // The state of one pegboard that's in use: how the dropper is set, and what has been poured.
 import ./chemistry { Liquid }
+import ./flight { Flight }
 import ./pegboard { Pegboard }
-import ./pouring { Drop, Pours, cups_after, first_mark, last_mark }
+import ./pouring { Cups, Drop, Pours, cups_after, first_mark, last_mark }
+import ./puzzles { Pattern }
 import ./splitting { max_units }
 
-pub helper workbench(pegs: Pegboard, fresh_pours: Pours) {
-  pub live board = pegs
+// The latest drop, the cups as they were before it, and how long ago it was let go.
+pub data Fall { flight: Flight, before: Cups, seconds: F64 = 0.0 }
+
+// Pouring stops once the cups show `goal`, if there is one.
+pub helper workbench(pegs: Pegboard, fresh_pours: Pours, goal: Pattern?) {
   pub var pours = fresh_pours
 
   // The drop that hangs from the dropper.
   pub var loaded = Drop { liquid: :lemon, units: 8, mark: 15 }
+  pub var fall: Fall? = none
 
-  pub live cups = cups_after(pegs, @pours.drops)
+  pub live board = pegs
+  pub live is_falling = @fall is some(fall) and fall.seconds < fall.flight.seconds()
+
+  pub live cups = match @fall {
+    some(fall) if @is_falling => fall.flight.cups_at(fall.before, fall.seconds)
+    else => cups_after(pegs, @pours.drops)
+  }
+
+  pub live is_solved = not @is_falling and goal is some(pattern) and puzzles.shows(@cups, pattern)
+  pub live can_pour = not @is_falling and not @is_solved and @pours.left() > 0
 
   pub fn choose(liquid: Liquid) { @loaded.liquid = liquid }
   pub fn resize(units: Int) { @loaded.units = units.clamp(1, max_units) }
   pub fn aim(mark: Int) { @loaded.mark = mark.clamp(first_mark, last_mark) }
+
+  pub fn pour() {
+    before = copy @cups
+    if not @can_pour or not @pours.add(@loaded) { return }
+    @fall = Fall { flight: Flight(pegs, @loaded), before }
+    animate()
+  }
+
+  // The drop goes back in the dropper, ready to be adjusted.
+  pub fn undo() {
+    @loaded = @pours.take_back() else return
+    stop_fall()
+  }
+
+  pub fn start_over() {
+    @pours.clear()
+    stop_fall()
+  }
+
+  fn stop_fall() {
+    animate.stop()
+    @fall = none
+  }
+
+  action animate() {
+    restart if running
+
+    is_instant = Window.matches_media("(prefers-reduced-motion: reduce)")
+    let_go_at = await Window.next_frame()
+    while @is_falling {
+      now = await Window.next_frame()
+      if edit @fall is some(fall) {
+        fall.seconds = if is_instant { fall.flight.seconds() } else { (now - let_go_at) / 1000.0 }
+      }
+    }
+  }
 }

@@ -1,5 +1,8 @@
 // Steps and questions that the page's tests share.
-import test_tabs { BrowserTab, css }
+import test_tabs { BrowserTab, css, wait }
+
+import ./pouring { Drop }
+import ./wording
 
 pub fn aimed_mark(tab: BrowserTab) -> Int {
   tab.attribute(css("#picture"), "aria-valuenow")?.to_int() else panic("the dropper has no mark")
@@ -25,4 +28,31 @@ fn shade_of(tab: BrowserTab, selector: Str) -> Text {
 
 pub fn point_at_mark(tab: BrowserTab, mark: Int) {
   tab.point_at(css("#picture"), F64(mark * 10), 300.0)
+}
+
+pub fn lemon(units: Int, mark: Int) -> Drop { Drop { liquid: :lemon, units, mark } }
+pub fn soda(units: Int, mark: Int) -> Drop { Drop { liquid: :soda, units, mark } }
+
+pub fn load(tab: BrowserTab, drop: Drop) {
+  tab.click(wording.name_of(drop.liquid))
+  tab.type("Size", "{drop.units}")
+  while aimed_mark(tab) < drop.mark { tab.click("Aim right") }
+  while aimed_mark(tab) > drop.mark { tab.click("Aim left") }
+}
+
+// Pours each drop, and waits for it to land.
+pub fn pour(tab: BrowserTab, drops: [Drop]) {
+  for drop in drops {
+    load(tab, drop)
+    tab.click("Drop")
+    wait(2500ms)
+  }
+}
+
+pub fn balances(tab: BrowserTab) -> Text { tab.texts(css(".balance")).join(" ") }
+
+pub fn colors(tab: BrowserTab) -> Text {
+  List
+    .filled_by(7, place => shade_of(tab, ".cup[transform='translate({place * 100 + 50} 0)']"))
+    .join(" ")
 }

@@ -5,6 +5,7 @@ import ./flight { Flight }
 import ./pegboard
 import ./pouring { Mark, first_mark, last_mark, mark_spacing }
 import ./scenery
+import ./splashes { Falling }
 import ./wording
 
 // The pointer that's aiming, and where the dropper was before it came down.
@@ -52,10 +53,13 @@ pub view Picture(bench: workbench) {
   >
     <scenery.Backboard/>
     <Ruler/>
-    <Streams flight={Flight(bench.board, bench.loaded)}/>
+    if bench.can_pour { <Streams flight={Flight(bench.board, bench.loaded)}/> }
     <scenery.Pegs board={bench.board}/>
-    <Dropper drop={bench.loaded} is_loaded={true}/>
+    <Dropper drop={bench.loaded} is_loaded={bench.can_pour}/>
+    if bench.fall is some(fall) { <Falling fall={fall}/> }
     <scenery.Shelf cups={bench.cups}/>
-    <Forecast board={bench.board} drop={bench.loaded} cups={bench.cups}/>
+    if bench.can_pour {
+      <Forecast board={bench.board} drop={bench.loaded} cups={bench.cups}/>
+    }
   </svg>
 }

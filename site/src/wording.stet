@@ -29,6 +29,10 @@ pub fn effect_of(liquid: Liquid, units: Int) -> Text {
   signed(if liquid == :lemon { units } else { -units })
 }
 
+pub fn describe(drop: Drop) -> Text {
+  "{name_of(drop.liquid)}, {drop.units.with_noun("unit", "units")} at mark {drop.mark}"
+}
+
 // Where a drop would land, for someone who can't see its path.
 pub fn describe_aim(board: Pegboard, drop: Drop) -> Text {
   course = drop.course(board)

@@ -1,0 +1,88 @@
+import test_tabs { css, open_tab, wait }
+
+import ./playing { aimed_mark, balances, colors, forecast, lemon, load, pour, soda }
+
+with test_tabs
+
+test "a drop splits on the peg, and the cups change only when its pieces land" {
+  tab = open_tab("/")
+  load(tab, lemon(8, 28))
+  tab.click("Drop")
+  wait(200ms)
+  expect tab.texts(css(".droplet text")) == ["8"] and forecast(tab).is_empty()
+  wait(500ms)
+  expect tab.texts(css(".droplet text")) == ["6", "2"]
+  expect balances(tab) == "0 0 0 0 0 0 0"
+  wait(1s)
+  expect tab.count(css(".falling .droplet")) == 0
+  expect balances(tab) == "0 0 +6 +2 0 0 0"
+  expect colors(tab) == "purple purple pink magenta purple purple purple"
+  expect tab.texts(css(".order .met b")).join(" ") == "purple purple pink purple purple purple"
+}
+
+test "soda cancels lemon, as the forecast said that it would" {
+  tab = open_tab("/")
+  pour(tab, [lemon(8, 28)])
+  load(tab, soda(12, 30))
+  expect forecast(tab) == ["cup 3 −6 purple", "cup 4 −6 green"]
+  pour(tab, [soda(12, 30)])
+  expect balances(tab) == "0 0 0 −4 0 0 0"
+  expect colors(tab) == "purple purple purple green purple purple purple"
+  expect tab.texts(css(".tray li")) == ["+8", "−12"]
+}
+
+test "pressing Drop twice pours once" {
+  tab = open_tab("/")
+  tab.double_click("Drop")
+  wait(3s)
+  expect balances(tab) == "0 +8 0 0 0 0 0" and tab.texts(css(".tray li")) == ["+8", "spare"]
+}
+
+test "changing the dropper doesn't change a drop that's falling" {
+  tab = open_tab("/")
+  tab.click("Drop")
+  wait(200ms)
+  load(tab, soda(3, 25))
+  wait(2s)
+  expect balances(tab) == "0 +8 0 0 0 0 0"
+}
+
+test "when the drops run out, Undo puts the last one back in the dropper" {
+  tab = open_tab("/")
+  expect tab.is_disabled("Undo") and tab.is_disabled("Start over")
+  pour(tab, [lemon(2, 15), soda(5, 9)])
+  expect tab.is_disabled("No drops left") and tab.count(css(".hanging")) == 0
+  load(tab, lemon(1, 20))
+  tab.click("Undo")
+  expect balances(tab) == "0 +2 0 0 0 0 0" and tab.is_enabled("Drop")
+  expect aimed_mark(tab) == 9 and forecast(tab) == ["cup 1 −5 green"]
+}
+
+test "a drop that's taken back in midair never lands" {
+  tab = open_tab("/")
+  tab.click("Drop")
+  wait(300ms)
+  tab.click(each("Undo", "Start over"))
+  expect tab.count(css(".falling")) == 0
+  wait(3s)
+  expect balances(tab) == "0 0 0 0 0 0 0" and tab.count(css(".tray .poured")) == 0
+}
+
+test "a drop lands even if the tab was hidden while it fell" {
+  tab = open_tab("/")
+  tab.click("Drop")
+  wait(100ms)
+  tab.hide()
+  wait(1m)
+  tab.show()
+  wait(100ms)
+  expect balances(tab) == "0 +8 0 0 0 0 0"
+}
+
+test "for someone who asks for less motion, a drop lands at once" {
+  tab = open_tab("/")
+  tab.set_reduced_motion(true)
+  tab.click("Drop")
+  wait(200ms)
+  expect balances(tab) == "0 +8 0 0 0 0 0"
+}
