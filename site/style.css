@@ -5,6 +5,7 @@
 /* The colors and the page's frame. Each view's own rules are in the .css file beside it. */
 :root {
   --radius: 12px;
+  --font-size: 15px;
   --font-heading: "Iowan Old Style", "Palatino Linotype", Palatino, Georgia, "Liberation Serif", serif;
 
   --wall: light-dark(#faf3e6, #1a1620);

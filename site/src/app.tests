@@ -1,4 +1,6 @@
-import test_tabs { css, open_tab }
+import test_tabs { css, open_tab, wait }
+
+import ./playing { balances, lemon, pour }
 
 with test_tabs
 
@@ -8,4 +10,27 @@ test "the first recipe shows its peg, seven purple cups and the colors to make" 
   expect tab.count(css(".cup.purple")) == 7
   expect tab.texts(css(".order b")).join(" ") == "purple purple pink pink purple purple purple"
   expect tab.count(css(".order .tick")) == 5
+}
+
+test "the page opens at the first recipe that hasn't been made" {
+  tab = open_tab("/")
+  pour(tab, [lemon(8, 30)])
+  expect tab.texts(css("h2")) == ["Half and half"]
+  tab.reload()
+  expect tab.texts(css("hgroup > *")) == ["Recipe 2 of 18", "Just a shaving"]
+}
+
+test "an address that names no recipe opens the book where it was left" {
+  tab = open_tab(each("/?recipe=0", "/?recipe=19", "/?recipe=soup"))
+  expect tab.texts(css("h2")) == ["Half and half"]
+}
+
+test "leaving while a drop falls doesn't carry it to the next board" {
+  tab = open_tab("/")
+  pour(tab, [lemon(8, 30)])
+  tab.click("Next recipe")
+  tab.click("Drop")
+  tab.back()
+  wait(3s)
+  expect tab.texts(css("h2")) == ["Half and half"] and balances(tab) == "0 0 0 0 0 0 0"
 }

@@ -1,24 +1,72 @@
 // Plays one puzzle.
-import ./kitchen { workbench }
+import ./card { Card }
 import ./controls { Controls }
+import ./falling { cup_count }
+import ./kitchen { workbench }
 import ./order { Order }
+import ./puzzles { Pattern, Stars }
 import ./recipes { Recipe }
 import ./stage { Picture }
 import ./tray { Tray }
+import ./victory { Victory }
 
-pub view Game(recipe: Recipe) {
-  live bench = workbench(recipe.puzzle.board, recipe.puzzle.fresh_pours(), recipe.puzzle.pattern)
+// `children` is the way on, which is shown after a win.
+pub view Game(series: Str, recipe: Recipe, children: view(), on.win: Stars) {
+  live puzzle = recipe.puzzle
+  live bench = workbench(@puzzle.board, @puzzle.fresh_pours(), @puzzle.pattern)
+  live stars = if @bench.is_solved { @puzzle.stars_for(@bench.pours.drops, false) } else { none }
 
-  <section class="recipe-card panel">
-    <h2>{recipe.title}</h2>
+  task report_win {
+    restart on @stars
+
+    if @stars is some(stars) { on.win(stars) }
+  }
+
+  fn replay() {
+    @bench.start_over()
+    Window.focus("picture")
+  }
+
+  <Card series={series} title={recipe.title}>
     <p>{recipe.advice}</p>
-  </section>
-  <div class="stage">
+    <Status bench={@bench} pattern={@puzzle.pattern}/>
+  </Card>
+  <div class="stage" class.solved={@bench.is_solved}>
     <Picture bench={@bench}/>
-    <Order pattern={recipe.puzzle.pattern} cups={@bench.cups}/>
+    <Order pattern={@puzzle.pattern} cups={@bench.cups}/>
   </div>
   <section class="controls panel">
-    <Controls bench={@bench}/>
-    <Tray bench={@bench} has_spare={true}/>
+    if @stars is some(stars) {
+      <Victory
+        stars={stars}
+        drops_used={@bench.pours.drops.size}
+        par={@puzzle.par()}
+        on.replay={replay()}
+      >
+        children()
+      </Victory>
+    } else {
+      <Controls bench={@bench}/>
+      <Tray bench={@bench} has_spare={true}/>
+    }
   </section>
+}
+
+view Status(bench: workbench, pattern: Pattern) {
+  live matches = puzzles.count_matches(bench.cups, pattern)
+  live par = bench.pours.allowed - 1
+
+  <p class="verdict" role="status">
+    if bench.is_falling {
+      "Falling…"
+    } else if bench.is_solved {
+      "All {cup_count} cups match their tags."
+    } else if bench.pours.drops.is_empty() {
+      "Match the cups to their tags in {@par.with_noun("drop", "drops")}."
+    } else if bench.pours.left() == 0 {
+      "{@matches} of {cup_count} match. Undo a drop, or start over."
+    } else {
+      "{@matches} of {cup_count} match, with {bench.pours.left().with_noun("drop", "drops")} left."
+    }
+  </p>
 }

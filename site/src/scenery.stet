@@ -42,7 +42,11 @@ pub view Shelf(cups: Cups) {
 view Glass(place: Place, cup: Cup) {
   live rise = F64(cup.lemon + cup.soda) * 0.5
 
-  <g class="cup {cup.shade().name}" transform="translate({middle_of(place)} 0)">
+  <g
+    class="cup {cup.shade().name}"
+    transform="translate({middle_of(place)} 0)"
+    style.animation-delay="{place * 70}ms"
+  >
     <path class="glass" d={glass_outline}/>
     <g clip-path="url(#glass)">
       <g class="juice" style.translate="0 {-@rise}px">

@@ -1,0 +1,62 @@
+import test_tabs { becomes_true, css, open_tab, role, wait }
+
+import ./playing { balances, colors, lemon, load, pour, soda }
+
+with test_tabs
+
+test "the first recipe can be made as its card says, and leads on to a fresh second one" {
+  tab = open_tab("/")
+  expect tab.texts(css(".verdict")) == ["Match the cups to their tags in 1 drop."]
+  load(tab, lemon(8, 30))
+  tab.click("Drop")
+  wait(500ms)
+  expect not tab.is_visible("Chef's kiss!")
+  wait(2s)
+  expect tab.is_visible("Chef's kiss!") and tab.is_visible(role(:img, "3 of 3 stars"))
+  expect tab.count(css(".order .tick")) == 7 and tab.is_focused("Next recipe")
+
+  tab.click("Next recipe")
+  expect tab.texts(css("h2")) == ["Just a shaving"] and balances(tab) == "0 0 0 0 0 0 0"
+}
+
+test "using the spare drop costs a star, and playing again starts afresh" {
+  tab = open_tab("/")
+  pour(tab, [lemon(4, 25)])
+  expect tab.texts(css(".verdict")) == ["6 of 7 match, with 1 drop left."]
+  pour(tab, [lemon(4, 35)])
+  expect tab.count(css(".victory .earned")) == 2
+  expect tab.is_visible("You made it in 2 drops. For three stars, make it in 1 with no hints.")
+  tab.click("Play again")
+  expect balances(tab) == "0 0 0 0 0 0 0" and tab.texts(css(".tray li")) == ["", "spare"]
+}
+
+test "running out of drops says what to do next" {
+  tab = open_tab("/")
+  pour(tab, [lemon(4, 25), soda(4, 5)])
+  expect tab.texts(css(".verdict")) == ["5 of 7 match. Undo a drop, or start over."]
+}
+
+test "cups that only match partway through a fall don't win" {
+  tab = open_tab("/?recipe=8")
+  pour(tab, [soda(3, 13)])
+  load(tab, soda(9, 51))
+  tab.click("Drop")
+  expect becomes_true(3s, () => tab.count(css(".order .tick")) == 7)
+  expect tab.count(css(".victory")) == 0
+  wait(2s)
+  expect balances(tab) == "−1 −1 −1 −2 −1 −4 −2" and tab.count(css(".victory")) == 0
+  expect tab.stored(:local, "pink-purple-green.progress") is none
+}
+
+test "every recipe can be won on the page with its own drops" {
+  set_time_limit(120s)
+  tab = open_tab("/")
+  tab.set_frame_rate(2)
+  for number, recipe in recipes.book {
+    expect tab.texts(css("h2")) == [recipe.title]
+    expect tab.count(css(".peg")) == recipe.puzzle.board.pegs.size
+    pour(tab, recipe.puzzle.solution)
+    expect colors(tab) == tab.texts(css(".order b")).join(" ") and tab.is_visible("Chef's kiss!")
+    if number < 17 { tab.click("Next recipe") }
+  }
+}

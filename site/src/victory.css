@@ -1,0 +1,15 @@
+.victory { display: grid; gap: 0.3rem; justify-items: center; text-align: center }
+.victory .stars { font-size: 2.4rem }
+.victory .earned { animation: arrive 0.5s ease-out backwards }
+
+h3 { font-size: 1.5rem }
+
+.onward { display: grid; grid-template-columns: auto 1fr; gap: 0.5rem; width: 100%; margin-top: 0.5rem }
+.onward > :global(*) { height: 3rem; padding-inline: 1.1rem; font-size: 1rem }
+
+.stars { display: inline-flex; gap: 0.1em; color: var(--edge) }
+.stars span { display: flex }
+.stars :global(svg) { width: 1em; height: 1em; fill: currentColor }
+.earned { color: var(--gold) }
+
+@keyframes arrive { from { scale: 0; rotate: -90deg } 70% { scale: 1.3 } }
