@@ -2,8 +2,10 @@
 import icons { Icon }
 import router
 import site
+import widgets/tooltips
 
 import ./game { Game }
+import ./masthead { Masthead }
 import ./recipes { book }
 import ./saved
 
@@ -14,9 +16,11 @@ view Page() {
   var bookmark = saved.results.first_unmade() else 0
 
   <div class="kitchen">
+    <Masthead/>
     <main>
       <BookRecipe key={router.url} index={requested_recipe() else @bookmark}/>
     </main>
+    <tooltips.Tooltips/>
   </div>
 }
 

@@ -1,0 +1,39 @@
+import test_tabs { css, open_tab }
+
+import ./playing { lemon, pour, soda }
+
+with test_tabs
+
+test "the book lists each recipe's colors and par, and opens the one that's chosen" {
+  tab = open_tab("/")
+  tab.click("Recipes")
+  expect tab.is_visible("0 of 54 stars") and tab.count(css("dialog a")) == 18
+  expect tab.texts(css("a[href='?recipe=14'] :is(b, small)")) == ["14. Watermelon", "3 drops"]
+  expect tab.count(css("a[href='?recipe=14'] .green")) == 4
+  expect tab.count(css("a[href='?recipe=14'] .pink:nth-child(4)")) == 1
+
+  tab.click(css("a[href='?recipe=14']"))
+  expect tab.count(css("dialog")) == 0 and tab.texts(css("h2")) == ["Watermelon"]
+}
+
+test "the book keeps the best stars for each recipe, after a reload and in another tab" {
+  tab = open_tab("/")
+  other = open_tab("/?recipe=2")
+  pour(tab, [lemon(8, 30)])
+  tab.click("Play again")
+  pour(tab, [lemon(4, 25), lemon(4, 35)])
+  pour(other, [soda(4, 35), soda(1, 45)])
+
+  tab.reload()
+  tab.click("Recipes")
+  expect tab.is_visible("5 of 54 stars")
+  expect [1, 2, 3].map(number => tab.count(css("a[href='?recipe={number}'] .earned"))) == [3, 2, 0]
+}
+
+test "saved progress that makes no sense is ignored" {
+  tab = open_tab("/")
+  tab.store(:local, "pink-purple-green.progress", each("soup", `{"best":{"Fountain":99}}`))
+  tab.reload()
+  tab.click("Recipes")
+  expect tab.is_visible("0 of 54 stars")
+}
