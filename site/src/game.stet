@@ -2,6 +2,7 @@
 import ./card { Card }
 import ./controls { Controls }
 import ./falling { cup_count }
+import ./hints { Hints }
 import ./kitchen { workbench }
 import ./order { Order }
 import ./puzzles { Pattern, Stars }
@@ -12,9 +13,15 @@ import ./victory { Victory }
 
 // `children` is the way on, which is shown after a win.
 pub view Game(series: Str, recipe: Recipe, children: view(), on.win: Stars) {
+  var hints_shown: Size = 0
+
   live puzzle = recipe.puzzle
   live bench = workbench(@puzzle.board, @puzzle.fresh_pours(), @puzzle.pattern)
-  live stars = if @bench.is_solved { @puzzle.stars_for(@bench.pours.drops, false) } else { none }
+  live stars = if @bench.is_falling {
+    none
+  } else {
+    @puzzle.stars_for(@bench.pours.drops, @hints_shown > 0)
+  }
 
   task report_win {
     restart on @stars
@@ -24,6 +31,7 @@ pub view Game(series: Str, recipe: Recipe, children: view(), on.win: Stars) {
 
   fn replay() {
     @bench.start_over()
+    @hints_shown = 0
     Window.focus("picture")
   }
 
@@ -48,6 +56,7 @@ pub view Game(series: Str, recipe: Recipe, children: view(), on.win: Stars) {
     } else {
       <Controls bench={@bench}/>
       <Tray bench={@bench} has_spare={true}/>
+      <Hints bench={@bench} solution={@puzzle.solution} shown={edit @hints_shown}/>
     }
   </section>
 }

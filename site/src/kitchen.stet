@@ -28,6 +28,7 @@ pub helper workbench(pegs: Pegboard, fresh_pours: Pours, goal: Pattern?) {
   pub live is_solved = not @is_falling and goal is some(pattern) and puzzles.shows(@cups, pattern)
   pub live can_pour = not @is_falling and not @is_solved and @pours.left() > 0
 
+  pub fn load(drop: Drop) { @loaded = drop }
   pub fn choose(liquid: Liquid) { @loaded.liquid = liquid }
   pub fn resize(units: Int) { @loaded.units = units.clamp(1, max_units) }
   pub fn aim(mark: Int) { @loaded.mark = mark.clamp(first_mark, last_mark) }
