@@ -32,6 +32,11 @@
 .lemon { --liquid: #ffdf4f; --liquid-edge: #c79a00 }
 .soda { --liquid: #d3f3ff; --liquid-edge: #4f9fbe }
 
+h1, h2, h3 { font-family: var(--font-heading) }
+
+/* Every box here spaces its own contents. */
+:is(h1, h2, h3, p):not(dialog > *) { margin: 0 }
+
 body {
   background:
     linear-gradient(var(--grout) 2px, transparent 0) center top / 72px 72px,

@@ -11,18 +11,18 @@ pub view Controls(bench: workbench) {
     <div class="liquids" role="group" aria-label="Liquid">
       for liquid in Liquid.all { <Bottle bench={bench} liquid={liquid}/> }
     </div>
-    <label class="size">
-      <span>"Size"</span>
+    <div class="size">
+      <label for="size">"Size"</label>
       <input
         type="range"
-        aria-label="Size"
+        id="size"
         min="1"
         max={max_units}
         value={Int(bench.loaded.units)}
         on.input={bench.resize(value)}
       />
       <b>{bench.loaded.units.with_noun("unit", "units")}</b>
-    </label>
+    </div>
     <div class="trigger">
       <button aria-label="Aim left" on.click={bench.aim(bench.loaded.mark - 1)}>
         <Icon name={icons.chevron_left}/>

@@ -14,6 +14,7 @@ test "the first recipe can be made as its card says, and leads on to a fresh sec
   wait(2s)
   expect tab.is_visible("Chef's kiss!") and tab.is_visible(role(:img, "3 of 3 stars"))
   expect tab.count(css(".order .tick")) == 7 and tab.is_focused("Next recipe")
+  expect tab.count(css(".fizz.pink")) == 2 and tab.count(css(".fizz.purple")) == 5
 
   tab.click("Next recipe")
   expect tab.texts(css("h2")) == ["Just a shaving"] and balances(tab) == "0 0 0 0 0 0 0"

@@ -1,6 +1,6 @@
 header { display: flex; flex-wrap: wrap; gap: 0.3rem 0; align-items: center }
 
-img { width: 1.8rem; margin-inline-end: 0.5rem }
+img { width: 1.8rem; margin: 0 0.5rem 0 0 }
 h1 { flex: 1; font-size: 1.3rem; white-space: nowrap }
 
 .acid { color: light-dark(#d6336f, var(--pink)) }

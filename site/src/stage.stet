@@ -5,7 +5,7 @@ import ./flight { Flight }
 import ./pegboard
 import ./pouring { Mark, first_mark, last_mark, mark_spacing }
 import ./scenery
-import ./splashes { Falling }
+import ./splashes { Falling, Fizz }
 import ./wording
 
 // The pointer that's aiming, and where the dropper was before it came down.
@@ -57,6 +57,7 @@ pub view Picture(bench: workbench) {
     <scenery.Pegs board={bench.board}/>
     <Dropper drop={bench.loaded} is_loaded={bench.can_pour}/>
     if bench.fall is some(fall) { <Falling fall={fall}/> }
+    if bench.is_solved { <Fizz cups={bench.cups}/> }
     <scenery.Shelf cups={bench.cups}/>
     if bench.can_pour {
       <Forecast board={bench.board} drop={bench.loaded} cups={bench.cups}/>
