@@ -2,10 +2,8 @@
 import icons { Icon }
 import router
 import site
-import widgets/tooltips
 
 import ./game { Game }
-import ./masthead { Masthead }
 import ./recipes { book }
 import ./saved
 
@@ -15,13 +13,7 @@ view Page() {
   // This is fixed when the page opens, or a win would snatch the board away.
   var bookmark = saved.results.first_unmade() else 0
 
-  <div class="kitchen">
-    <Masthead/>
-    <main>
-      <BookRecipe key={router.url} index={requested_recipe() else @bookmark}/>
-    </main>
-    <tooltips.Tooltips/>
-  </div>
+  <BookRecipe key={router.url} index={requested_recipe() else @bookmark}/>
 }
 
 fn requested_recipe() -> Int? {

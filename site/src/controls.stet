@@ -20,6 +20,7 @@ pub view Controls(bench: workbench) {
         max={max_units}
         value={Int(bench.loaded.units)}
         on.input={bench.resize(value)}
+        on.keydown={if event.key.starts_with("Arrow") { event.stop_propagation() }}
       />
       <b>{bench.loaded.units.with_noun("unit", "units")}</b>
     </div>

@@ -2,6 +2,7 @@
 import ./card { Card }
 import ./controls { Controls }
 import ./falling { cup_count }
+import ./frame { Frame }
 import ./hints { Hints }
 import ./kitchen { workbench }
 import ./order { Order }
@@ -35,30 +36,32 @@ pub view Game(series: Str, recipe: Recipe, children: view(), on.win: Stars) {
     Window.focus("picture")
   }
 
-  <Card series={series} title={recipe.title}>
-    <p>{recipe.advice}</p>
-    <Status bench={@bench} pattern={@puzzle.pattern}/>
-  </Card>
-  <div class="stage" class.solved={@bench.is_solved}>
-    <Picture bench={@bench}/>
-    <Order pattern={@puzzle.pattern} cups={@bench.cups}/>
-  </div>
-  <section class="controls panel">
-    if @stars is some(stars) {
-      <Victory
-        stars={stars}
-        drops_used={@bench.pours.drops.size}
-        par={@puzzle.par()}
-        on.replay={replay()}
-      >
-        children()
-      </Victory>
-    } else {
-      <Controls bench={@bench}/>
-      <Tray bench={@bench} has_spare={true}/>
-      <Hints bench={@bench} solution={@puzzle.solution} shown={edit @hints_shown}/>
-    }
-  </section>
+  <Frame bench={@bench}>
+    <Card series={series} title={recipe.title}>
+      <p>{recipe.advice}</p>
+      <Status bench={@bench} pattern={@puzzle.pattern}/>
+    </Card>
+    <div class="stage" class.solved={@bench.is_solved}>
+      <Picture bench={@bench}/>
+      <Order pattern={@puzzle.pattern} cups={@bench.cups}/>
+    </div>
+    <section class="controls panel">
+      if @stars is some(stars) {
+        <Victory
+          stars={stars}
+          drops_used={@bench.pours.drops.size}
+          par={@puzzle.par()}
+          on.replay={replay()}
+        >
+          children()
+        </Victory>
+      } else {
+        <Controls bench={@bench}/>
+        <Tray bench={@bench} has_spare={true}/>
+        <Hints bench={@bench} solution={@puzzle.solution} shown={edit @hints_shown}/>
+      }
+    </section>
+  </Frame>
 }
 
 view Status(bench: workbench, pattern: Pattern) {

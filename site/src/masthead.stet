@@ -2,9 +2,11 @@
 import icons { Icon }
 
 import ./contents { Contents }
+import ./help { Help }
 
 pub view Masthead() {
   var is_book_open = false
+  var is_help_open = false
 
   <header class="masthead">
     <img src="cabbage.svg" alt=""/>
@@ -13,9 +15,18 @@ pub view Masthead() {
       <span class="neutral">"Purple,"</span>" "
       <span class="base">"Green"</span>
     </h1>
+    <button
+      class="ghost icon"
+      aria-label="How to play"
+      data-tip="How to play"
+      on.click={@is_help_open = true}
+    >
+      <Icon name={icons.circle_question_mark}/>
+    </button>
     <nav>
       <button on.click={@is_book_open = true}><Icon name={icons.book_open}/>"Recipes"</button>
     </nav>
     if @is_book_open { <Contents on.close={@is_book_open = false}/> }
+    if @is_help_open { <Help on.close={@is_help_open = false}/> }
   </header>
 }

@@ -1,0 +1,23 @@
+// What's around every board: the masthead, and the keys that work the dropper.
+import widgets/shortcuts
+import widgets/tooltips
+
+import ./keys
+import ./kitchen { workbench }
+import ./masthead { Masthead }
+
+// This has to be the page's outermost element, to hear keys when nothing has the focus.
+pub view Frame(bench: workbench, children: view()) {
+  var listener = shortcuts.Listener()
+
+  <div
+    class="kitchen"
+    on.keydown={
+      if @listener.press(event, keys.commands) is some(move) { keys.perform(bench, move) }
+    }
+  >
+    <Masthead/>
+    <main>children()</main>
+    <tooltips.Tooltips/>
+  </div>
+}

@@ -1,0 +1,61 @@
+import test_tabs { css, open_tab, wait }
+
+import ./playing { aimed_mark, balances }
+
+with test_tabs
+
+test "every key does what the help says, with nothing focused" {
+  tab = open_tab("/")
+  for key in ["right", "right", "left", "up", "down", "down", "s", "d"] { tab.press(key) }
+  wait(2s)
+  expect aimed_mark(tab) == 16 and balances(tab) == "0 −7 0 0 0 0 0"
+  for key in ["l", "down", "d"] { tab.press(key) }
+  wait(2s)
+  expect balances(tab) == "0 −1 0 0 0 0 0"
+  tab.press("z")
+  expect balances(tab) == "0 −7 0 0 0 0 0"
+  tab.press("r")
+  expect balances(tab) == "0 0 0 0 0 0 0"
+}
+
+test "the keys can't make a drop too large or too small, or pour one too many" {
+  tab = open_tab("/")
+  for _ in 0..20 { tab.press("up") }
+  expect tab.is_visible("12 units")
+  for _ in 0..20 { tab.press("down") }
+  expect tab.is_visible("1 unit")
+  for _ in 0..4 {
+    tab.press("d")
+    wait(2s)
+  }
+
+  expect balances(tab) == "0 +2 0 0 0 0 0"
+}
+
+test "Space on the board drops, but not once the recipe is made" {
+  tab = open_tab("/")
+  tab.click("Hint, for a star")
+  for _ in 0..2 {
+    tab.press_in(css("#picture"), "space")
+    wait(2s)
+  }
+
+  expect balances(tab) == "0 0 +5 +5 0 0 0" and tab.count(css(".victory")) == 1
+}
+
+test "the size slider keeps its own arrow keys" {
+  tab = open_tab("/")
+  tab.press_in("Size", "right")
+  expect aimed_mark(tab) == 15 and tab.is_visible("9 units")
+}
+
+test "the help gives each color's balances, and keys do nothing behind it" {
+  tab = open_tab("/")
+  tab.click("How to play")
+  expect tab.texts(css(".scale li"))
+    == ["pink ≥ +4", "magenta +1 to +3", "purple 0", "blue −1 to −3", "green ≤ −4"]
+  tab.press("d")
+  tab.click("Back to the kitchen")
+  wait(2s)
+  expect balances(tab) == "0 0 0 0 0 0 0"
+}
