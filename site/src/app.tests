@@ -34,3 +34,11 @@ test "leaving while a drop falls doesn't carry it to the next board" {
   wait(3s)
   expect tab.texts(css("h2")) == ["Half and half"] and balances(tab) == "0 0 0 0 0 0 0"
 }
+
+test "the sound stays off once it has been turned off" {
+  tab = open_tab("/")
+  tab.click("Turn the sound off")
+  tab.reload()
+  tab.click("Turn the sound on")
+  expect tab.is_visible("Turn the sound off")
+}

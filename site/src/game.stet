@@ -8,6 +8,7 @@ import ./kitchen { workbench }
 import ./order { Order }
 import ./puzzles { Pattern, Stars }
 import ./recipes { Recipe }
+import ./sounds
 import ./stage { Picture }
 import ./tray { Tray }
 import ./victory { Victory }
@@ -27,7 +28,10 @@ pub view Game(series: Str, recipe: Recipe, children: view(), on.win: Stars) {
   task report_win {
     restart on @stars
 
-    if @stars is some(stars) { on.win(stars) }
+    if @stars is some(stars) {
+      on.win(stars)
+      sounds.play_win(stars)
+    }
   }
 
   fn replay() {

@@ -4,6 +4,7 @@ import ./flight { Flight }
 import ./pegboard { Pegboard }
 import ./pouring { Cups, Drop, Pours, cups_after, first_mark, last_mark }
 import ./puzzles { Pattern }
+import ./sounds
 import ./splitting { max_units }
 
 // The latest drop, the cups as they were before it, and how long ago it was let go.
@@ -63,9 +64,19 @@ pub helper workbench(pegs: Pegboard, fresh_pours: Pours, goal: Pattern?) {
     let_go_at = await Window.next_frame()
     while @is_falling {
       now = await Window.next_frame()
-      if edit @fall is some(fall) {
-        fall.seconds = if is_instant { fall.flight.seconds() } else { (now - let_go_at) / 1000.0 }
-      }
+      advance_to(if is_instant { F64.infinity() } else { (now - let_go_at) / 1000.0 })
     }
+  }
+
+  fn advance_to(seconds: F64) {
+    latest = @fall else return
+
+    // After a long gap between frames, the impacts that were skipped stay silent.
+    since = max(latest.seconds, seconds - 0.1)
+    for leg in latest.flight.legs {
+      if since < leg.ends() <= seconds { sounds.play_impact(leg) }
+    }
+
+    @fall = Fall { ..latest, seconds }
   }
 }

@@ -3,10 +3,13 @@ import icons { Icon }
 
 import ./contents { Contents }
 import ./help { Help }
+import ./saved
 
 pub view Masthead() {
   var is_book_open = false
   var is_help_open = false
+
+  live sound_label = if saved.is_muted { "Turn the sound on" } else { "Turn the sound off" }
 
   <header class="masthead">
     <img src="cabbage.svg" alt=""/>
@@ -15,6 +18,14 @@ pub view Masthead() {
       <span class="neutral">"Purple,"</span>" "
       <span class="base">"Green"</span>
     </h1>
+    <button
+      class="ghost icon"
+      aria-label={@sound_label}
+      data-tip={@sound_label}
+      on.click={saved.toggle_sound()}
+    >
+      <Icon name={if saved.is_muted { icons.volume_x } else { icons.volume_2 }}/>
+    </button>
     <button
       class="ghost icon"
       aria-label="How to play"
