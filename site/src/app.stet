@@ -2,10 +2,12 @@
 import icons { Icon }
 import router
 import site
+import time
 
 import ./game { Game }
-import ./recipes { book }
+import ./recipes { Recipe, book }
 import ./saved
+import ./special
 
 const config = site.Config { base: "./" }
 
@@ -13,7 +15,12 @@ view Page() {
   // This is fixed when the page opens, or a win would snatch the board away.
   var bookmark = saved.results.first_unmade() else 0
 
-  <BookRecipe key={router.url} index={requested_recipe() else @bookmark}/>
+  if router.query("special") is not none {
+    <TodaysSpecial/>
+  } else {
+    index = requested_recipe() else @bookmark
+    <BookRecipe key={index} index={index}/>
+  }
 }
 
 fn requested_recipe() -> Int? {
@@ -25,12 +32,34 @@ view BookRecipe(index: Int) {
   <Game
     series="Recipe {index + 1} of {book.size}"
     recipe={book[index]}
-    on.win={saved.record_win(book[index].title, value)}
+    saved_as={book[index].title}
   >
     if index + 1 < book.size {
-      <a class="button primary" href="?recipe={index + 2}" autofocus>
-        "Next recipe"<Icon name={icons.arrow_right}/>
-      </a>
+      <WayOn to="?recipe={index + 2}" label="Next recipe"/>
+    } else {
+      <WayOn to="?special" label="Try the special"/>
     }
   </Game>
+}
+
+view TodaysSpecial() {
+  var today = time.date(Clock.now() + 1m * Window.utc_offset_minutes())
+
+  live recipe = Recipe {
+    title: "Today's special",
+    advice: "Everyone gets the same board today, and there will be a new one tomorrow.",
+    puzzle: special.puzzle_for(@today),
+  }
+
+  <Game
+    series="{time.month_names[@today.month - 1]} {@today.day}"
+    recipe={@recipe}
+    saved_as="Special of {@today}"
+  >
+    <WayOn to="?recipe={(saved.results.first_unmade() else 0) + 1}" label="Back to the book"/>
+  </Game>
+}
+
+view WayOn(to: Href, label: Str) {
+  <a class="button primary" href={to} autofocus>{label}<Icon name={icons.arrow_right}/></a>
 }

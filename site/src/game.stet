@@ -6,15 +6,17 @@ import ./frame { Frame }
 import ./hints { Hints }
 import ./kitchen { workbench }
 import ./order { Order }
-import ./puzzles { Pattern, Stars }
+import ./puzzles { Pattern }
 import ./recipes { Recipe }
+import ./saved
 import ./sounds
 import ./stage { Picture }
 import ./tray { Tray }
 import ./victory { Victory }
 
-// `children` is the way on, which is shown after a win.
-pub view Game(series: Str, recipe: Recipe, children: view(), on.win: Stars) {
+// `saved_as` is the name under which a win is remembered, if it's to be. `children` is the way on,
+// which is shown after a win.
+pub view Game(series: Str, recipe: Recipe, saved_as: Text?, children: view()) {
   var hints_shown: Size = 0
 
   live puzzle = recipe.puzzle
@@ -25,11 +27,13 @@ pub view Game(series: Str, recipe: Recipe, children: view(), on.win: Stars) {
     @puzzle.stars_for(@bench.pours.drops, @hints_shown > 0)
   }
 
-  task report_win {
+  live best = saved_as.map(name => saved.results.stars_of(name)) else 0
+
+  task celebrate {
     restart on @stars
 
     if @stars is some(stars) {
-      on.win(stars)
+      if saved_as is some(name) { saved.record_win(name, stars) }
       sounds.play_win(stars)
     }
   }
@@ -41,7 +45,7 @@ pub view Game(series: Str, recipe: Recipe, children: view(), on.win: Stars) {
   }
 
   <Frame bench={@bench}>
-    <Card series={series} title={recipe.title}>
+    <Card series={series} title={recipe.title} stars={@best}>
       <p>{recipe.advice}</p>
       <Status bench={@bench} pattern={@puzzle.pattern}/>
     </Card>

@@ -1,5 +1,6 @@
 // The page's name, and the ways to get to each kind of puzzle.
 import icons { Icon }
+import router
 
 import ./contents { Contents }
 import ./help { Help }
@@ -36,6 +37,13 @@ pub view Masthead() {
     </button>
     <nav>
       <button on.click={@is_book_open = true}><Icon name={icons.book_open}/>"Recipes"</button>
+      <a
+        class="button"
+        href="?special"
+        aria-current={if router.query("special") is not none { "page" }}
+      >
+        <Icon name={icons.chef_hat}/>"Today's special"
+      </a>
     </nav>
     if @is_book_open { <Contents on.close={@is_book_open = false}/> }
     if @is_help_open { <Help on.close={@is_help_open = false}/> }

@@ -4,7 +4,7 @@ import json { Json }
 import ./puzzles { Stars }
 import ./recipes { book }
 
-// The keys are the recipes' titles.
+// A recipe in the book is kept under its title, and a special under a name that has its date.
 pub data Progress { best: Map<Text, Stars> = Map() }
 pub Progress is Json
 

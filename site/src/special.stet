@@ -1,0 +1,46 @@
+// Today's special is a puzzle that's made up from the date, so everyone gets the same one.
+import random { Rng }
+import time { Date }
+
+import ./chemistry { Liquid }
+import ./pegboard { Hole, Pegboard, column_count }
+import ./pouring { Drop }
+import ./puzzles { Puzzle }
+import ./splitting
+
+pub fn puzzle_for(date: Date) -> Puzzle {
+  var rng = random.new(date.day_number())
+  loop {
+    board = mirrored_board(edit rng)
+    third = if rng.chance(0.5) { Liquid.lemon } else { Liquid.soda }
+    drops = [Liquid.lemon, :soda, third].map(liquid => large_drop(edit rng, liquid))
+    if Puzzle.of(board, drops) is some(puzzle) and is_worth_serving(puzzle) { return puzzle }
+  }
+}
+
+fn mirrored_board(edit rng: Rng) -> Pegboard {
+  var board = Pegboard()
+  for hole in pegboard.all_holes() {
+    if hole.column <= column_count / 2 and rng.chance(0.3) {
+      board.add(hole)
+      board.add(Hole { ..hole, column: column_count - 1 - hole.column })
+    }
+  }
+
+  board
+}
+
+fn large_drop(edit rng: Rng, liquid: Liquid) -> Drop {
+  Drop { liquid, units: rng.between(6, splitting.max_units), mark: rng.between(10, 60) }
+}
+
+// A good puzzle is colorful, and has no drop that just falls into one cup.
+fn is_worth_serving(puzzle: Puzzle) -> Bool {
+  Set.of(puzzle.pattern).size >= 4
+    and puzzle.pattern.count(shade => shade == :purple) <= 1
+    and puzzle.solution.all(drop => cups_reached(puzzle.board, drop) > 1)
+}
+
+fn cups_reached(board: Pegboard, drop: Drop) -> Size {
+  pouring.cups_after(board, [drop]).count(cup => cup.balance() != 0)
+}
