@@ -7,7 +7,10 @@ import time
 import ./game { Game }
 import ./recipes { Recipe, book }
 import ./saved
+import ./speaker { Speaker, WebAudio }
 import ./special
+
+with Speaker = WebAudio {}
 
 const config = site.Config { base: "./" }
 

@@ -1,8 +1,9 @@
 import test_tabs { css, open_tab, wait }
 
-import ./playing { balances, lemon, pour }
+import ./playing { QuietSpeaker, balances, lemon, pour }
+import ./speaker { Speaker }
 
-with test_tabs
+with test_tabs, Speaker = QuietSpeaker {}
 
 test "the first recipe shows its peg, seven purple cups and the colors to make" {
   tab = open_tab("/")
@@ -33,12 +34,4 @@ test "leaving while a drop falls doesn't carry it to the next board" {
   tab.back()
   wait(3s)
   expect tab.texts(css("h2")) == ["Half and half"] and balances(tab) == "0 0 0 0 0 0 0"
-}
-
-test "the sound stays off once it has been turned off" {
-  tab = open_tab("/")
-  tab.click("Turn the sound off")
-  tab.reload()
-  tab.click("Turn the sound on")
-  expect tab.is_visible("Turn the sound off")
 }

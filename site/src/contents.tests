@@ -1,8 +1,9 @@
 import test_tabs { css, open_tab }
 
-import ./playing { lemon, pour, soda }
+import ./playing { QuietSpeaker, lemon, pour, soda }
+import ./speaker { Speaker }
 
-with test_tabs
+with test_tabs, Speaker = QuietSpeaker {}
 
 test "the book lists each recipe's colors and par, and opens the one that's chosen" {
   tab = open_tab("/")

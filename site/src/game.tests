@@ -1,8 +1,9 @@
 import test_tabs { becomes_true, css, open_tab, role, wait }
 
-import ./playing { balances, colors, lemon, load, pour, soda }
+import ./playing { QuietSpeaker, balances, colors, lemon, load, pour, soda }
+import ./speaker { Speaker }
 
-with test_tabs
+with test_tabs, Speaker = QuietSpeaker {}
 
 test "the first recipe can be made as its card says, and leads on to a fresh second one" {
   tab = open_tab("/")

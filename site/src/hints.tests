@@ -1,8 +1,9 @@
 import test_tabs { css, open_tab, wait }
 
-import ./playing { aimed_mark, forecast, lemon, pour }
+import ./playing { QuietSpeaker, aimed_mark, forecast, lemon, pour }
+import ./speaker { Speaker }
 
-with test_tabs
+with test_tabs, Speaker = QuietSpeaker {}
 
 test "each hint loads the dropper, and following them all wins two stars" {
   tab = open_tab("/?recipe=6")

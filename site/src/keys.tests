@@ -1,8 +1,9 @@
 import test_tabs { css, open_tab, wait }
 
-import ./playing { aimed_mark, balances }
+import ./playing { QuietSpeaker, aimed_mark, balances }
+import ./speaker { Speaker }
 
-with test_tabs
+with test_tabs, Speaker = QuietSpeaker {}
 
 test "every key does what the help says, with nothing focused" {
   tab = open_tab("/")

@@ -1,8 +1,9 @@
 import test_tabs { css, open_tab, wait }
 
-import ./playing { aimed_mark, balances, colors, forecast, lemon, load, pour, soda }
+import ./playing { QuietSpeaker, aimed_mark, balances, colors, forecast, lemon, load, pour, soda }
+import ./speaker { Speaker }
 
-with test_tabs
+with test_tabs, Speaker = QuietSpeaker {}
 
 test "a drop splits on the peg, and the cups change only when its pieces land" {
   tab = open_tab("/")

@@ -2,7 +2,14 @@
 import test_tabs { BrowserTab, css, wait }
 
 import ./pouring { Drop }
+import ./speaker { Speaker, Tone }
 import ./wording
+
+pub data QuietSpeaker {}
+
+pub QuietSpeaker is Speaker {
+  fn play(self, _tone: Tone) {}
+}
 
 pub fn aimed_mark(tab: BrowserTab) -> Int {
   tab.attribute(css("#picture"), "aria-valuenow")?.to_int() else panic("the dropper has no mark")

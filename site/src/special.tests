@@ -1,6 +1,7 @@
 import test_tabs { css, open_blank_tab, open_tab, wait }
 
-import ./playing { pour }
+import ./playing { QuietSpeaker, pour }
+import ./speaker { Speaker }
 
 fn day(text: Str) -> Date { Date.parse(text) else panic("that isn't a date") }
 
@@ -18,14 +19,15 @@ test "no board is served twice in a year" {
 }
 
 // A test's clock starts on 2027-03-01, just after 09:00 UTC.
-test "the special goes by the date where the player is" with test_tabs {
+test "the special goes by the date where the player is" with test_tabs, Speaker = QuietSpeaker {} {
   tab = open_blank_tab()
   tab.set_time_zone("Pacific/Honolulu")
   tab.visit("/?special")
   expect tab.is_visible("February 28")
 }
 
-test "the special can be won, stays put at midnight, and is new the next day" with test_tabs {
+test "the special can be won, stays put at midnight, and is new the next day"
+    with test_tabs, Speaker = QuietSpeaker {} {
   tab = open_tab("/")
   tab.click("Today's special")
   expect tab.is_visible("March 1") and tab.count(css(".recipe-card .stars")) == 0

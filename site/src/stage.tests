@@ -1,8 +1,9 @@
 import test_tabs { css, open_tab }
 
-import ./playing { aimed_mark, forecast, point_at_mark }
+import ./playing { QuietSpeaker, aimed_mark, forecast, point_at_mark }
+import ./speaker { Speaker }
 
-with test_tabs
+with test_tabs, Speaker = QuietSpeaker {}
 
 test "dragging aims the dropper, and just passing over the board doesn't" {
   tab = open_tab("/")
