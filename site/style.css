@@ -68,6 +68,8 @@ body {
   box-shadow: 0 2px 10px rgb(60 30 0 / 0.06);
 }
 
+.mishap { display: grid; gap: 1rem; width: min(26rem, 92%); margin: 20vh auto 0 }
+
 /* In a wide window the board takes the full height, and everything else goes beside it. */
 @media (min-width: 800px) {
   .kitchen {

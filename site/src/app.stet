@@ -4,7 +4,9 @@ import router
 import site
 import time
 
+import ./designs { Design }
 import ./game { Game }
+import ./puzzles { Puzzle }
 import ./recipes { Recipe, book }
 import ./saved
 import ./speaker { Speaker, WebAudio }
@@ -20,6 +22,8 @@ view Page() {
 
   if router.query("special") is not none {
     <TodaysSpecial/>
+  } else if router.query("puzzle") is some(code) {
+    <FriendsPuzzle key={code} code={code}/>
   } else {
     index = requested_recipe() else @bookmark
     <BookRecipe key={index} index={index}/>
@@ -59,9 +63,31 @@ view TodaysSpecial() {
     recipe={@recipe}
     saved_as="Special of {@today}"
   >
-    <WayOn to="?recipe={(saved.results.first_unmade() else 0) + 1}" label="Back to the book"/>
+    <WayOn to={way_back()} label="Back to the book"/>
   </Game>
 }
+
+view FriendsPuzzle(code: Str) {
+  if Design.from_code(code) is some(design)
+      and Puzzle.of(design.board, design.drops) is some(puzzle) {
+    advice = "Someone poured these colors on this very board, so it can be done."
+    <Game
+      series="From a friend"
+      recipe={Recipe { title: "Homemade", advice, puzzle }}
+      saved_as={none}
+    >
+      <WayOn to={way_back()} label="Try the recipes"/>
+    </Game>
+  } else {
+    <main class="mishap panel">
+      <h1>"That link has been spilled"</h1>
+      <p>"It doesn't hold a whole puzzle. Ask whoever made it to send it again."</p>
+      <WayOn to={way_back()} label="Try the recipes"/>
+    </main>
+  }
+}
+
+fn way_back() -> Href { "?recipe={(saved.results.first_unmade() else 0) + 1}" }
 
 view WayOn(to: Href, label: Str) {
   <a class="button primary" href={to} autofocus>{label}<Icon name={icons.arrow_right}/></a>

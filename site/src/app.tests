@@ -1,6 +1,6 @@
 import test_tabs { css, open_tab, wait }
 
-import ./playing { QuietSpeaker, balances, lemon, pour }
+import ./playing { QuietSpeaker, balances, lemon, pour, soda }
 import ./speaker { Speaker }
 
 with test_tabs, Speaker = QuietSpeaker {}
@@ -34,4 +34,20 @@ test "leaving while a drop falls doesn't carry it to the next board" {
   tab.back()
   wait(3s)
   expect tab.texts(css("h2")) == ["Half and half"] and balances(tab) == "0 0 0 0 0 0 0"
+}
+
+test "a friend's link opens their puzzle" {
+  tab = open_tab("/?puzzle=0000000000100000000001010a1e")
+  expect tab.texts(css(".order b")).join(" ") == "purple purple green green purple purple purple"
+  pour(tab, [soda(8, 30)])
+  tab.click("Try the recipes")
+  expect tab.texts(css("h2")) == ["Half and half"]
+}
+
+test "a link that's damaged, or that asks for nothing, says so" {
+  code = each("", "soup", "0000000000100000000001010a", "0000000000100000000000")
+  tab = open_tab("/?puzzle={code}")
+  expect tab.is_visible("That link has been spilled")
+  tab.click("Try the recipes")
+  expect tab.texts(css("h2")) == ["Half and half"]
 }
