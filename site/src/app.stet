@@ -11,6 +11,7 @@ import ./recipes { Recipe, book }
 import ./saved
 import ./speaker { Speaker, WebAudio }
 import ./special
+import ./workshop { Workshop }
 
 with Speaker = WebAudio {}
 
@@ -22,6 +23,8 @@ view Page() {
 
   if router.query("special") is not none {
     <TodaysSpecial/>
+  } else if router.query("make") is not none {
+    <Workshop/>
   } else if router.query("puzzle") is some(code) {
     <FriendsPuzzle key={code} code={code}/>
   } else {

@@ -3,11 +3,18 @@ import codec
 
 import ./chemistry { Liquid }
 import ./pegboard { Pegboard, row_count }
-import ./pouring { Drop, Mark }
+import ./pouring { Drop, Mark, Pours }
 import ./puzzles { max_par }
 import ./splitting { Units }
 
 pub data Design { board: Pegboard, drops: List<Drop> } where drops.size <= max_par
+
+pub fn Design.pours(self) -> Pours {
+  var pours = Pours(max_par)
+  for drop in @drops { _ = pours.add(drop) }
+
+  pours
+}
 
 // The code is hex. It has two bytes for each row, with a bit for each hole, then a count of the
 // drops, and then three bytes for each of those. The count shows up a link that has been cut short.

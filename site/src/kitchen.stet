@@ -44,15 +44,16 @@ pub helper workbench(pegs: Pegboard, fresh_pours: Pours, goal: Pattern?) {
   // The drop goes back in the dropper, ready to be adjusted.
   pub fn undo() {
     @loaded = @pours.take_back() else return
-    stop_fall()
+    end_fall()
   }
 
   pub fn start_over() {
     @pours.clear()
-    stop_fall()
+    end_fall()
   }
 
-  fn stop_fall() {
+  // Skips the rest of the fall, so that the cups show all that has been poured.
+  pub fn end_fall() {
     animate.stop()
     @fall = none
   }

@@ -37,15 +37,16 @@ pub view Masthead() {
     </button>
     <nav>
       <button on.click={@is_book_open = true}><Icon name={icons.book_open}/>"Recipes"</button>
-      <a
-        class="button"
-        href="?special"
-        aria-current={if router.query("special") is not none { "page" }}
-      >
-        <Icon name={icons.chef_hat}/>"Today's special"
-      </a>
+      <Doorway name="special"><Icon name={icons.chef_hat}/>"Today's special"</Doorway>
+      <Doorway name="make"><Icon name={icons.hammer}/>"Make your own"</Doorway>
     </nav>
     if @is_book_open { <Contents on.close={@is_book_open = false}/> }
     if @is_help_open { <Help on.close={@is_help_open = false}/> }
   </header>
+}
+
+view Doorway(name: Str, children: view()) {
+  <a class="button" href="?{name}" aria-current={if router.query(name) is not none { "page" }}>
+    children()
+  </a>
 }

@@ -5,10 +5,11 @@ import ./pouring { Cups }
 import ./puzzles { Pattern }
 import ./wording { balances_for }
 
-pub view Order(pattern: Pattern, cups: Cups) {
+// If there are `cups` to compare, each color that has been made gets a tick.
+pub view Order(pattern: Pattern, cups: Cups?) {
   <ol class="order" aria-label="The colors to make">
     for place, shade in pattern key place {
-      is_met = cups[place].shade() == shade
+      is_met = cups is some(row) and row[place].shade() == shade
       <li class="{shade.name}" class.met={is_met}>
         <b>{shade.name}</b>
         <small>{balances_for(shade)}</small>

@@ -23,12 +23,16 @@ pub type Puzzle {
 // This is none if there are too many drops, or if they leave every cup purple.
 pub fn Puzzle.of(board: Pegboard, solution: [Drop]) -> Puzzle? {
   if not (1 <= solution.size <= max_par) { return none }
-  cups = cups_after(board, solution)
+  pattern = pattern_of(cups_after(board, solution))
+  if pattern.all(shade => shade == :purple) { return none }
+  Puzzle { board, solution, pattern }
+}
+
+pub fn pattern_of(cups: Cups) -> Pattern {
   var pattern = [Shade.purple; cup_count]
   for place, cup in cups { pattern[place] = cup.shade() }
 
-  if pattern.all(shade => shade == :purple) { return none }
-  Puzzle { board, solution, pattern }
+  pattern
 }
 
 pub fn shows(cups: Cups, pattern: Pattern) -> Bool {

@@ -1,15 +1,23 @@
 // What the browser remembers.
 import storage
 
+import ./designs { Design }
+import ./layouts
 import ./progress { Progress }
 import ./puzzles { Stars }
 
 live progress_slot = storage.slot("pink-purple-green.progress", Progress {})
 live mute_slot = storage.slot("pink-purple-green.muted", false)
+live draft_slot = storage.slot("pink-purple-green.draft", "")
 
 pub live results = @progress_slot.value
 pub live is_muted = @mute_slot.value
 
+pub live draft = Design.from_code(@draft_slot.value)
+  else Design { board: layouts.pyramid, drops: [] }
+
 pub fn record_win(title: Str, stars: Stars) { @progress_slot.change(it => it.record(title, stars)) }
 
 pub fn toggle_sound() { @mute_slot.set(not @is_muted) }
+
+pub fn keep_draft(design: Design) { @draft_slot.set(design.code()) }

@@ -1,0 +1,62 @@
+import test_tabs { css, open_tab, wait }
+
+import ./playing { QuietSpeaker, balances, lemon, load, pour, soda }
+import ./speaker { Speaker }
+
+with test_tabs, Speaker = QuietSpeaker {}
+
+test "moving a peg recolors the cups, even while a drop is falling" {
+  tab = open_tab("/")
+  tab.click("Make your own")
+  load(tab, lemon(8, 10))
+  tab.click("Move pegs")
+  tab.click("Drop")
+  wait(100ms)
+  tab.click("Peg in row 5, hole 1")
+  expect balances(tab) == "+4 +4 0 0 0 0 0" and tab.count(css(".falling")) == 0
+  expect tab.texts(css(".order b")).join(" ") == "pink pink purple purple purple purple purple"
+  tab.click("Peg in row 5, hole 1")
+  expect balances(tab) == "0 +8 0 0 0 0 0"
+}
+
+test "there's nothing to send until a cup has changed color" {
+  tab = open_tab("/?make")
+  expect tab.is_disabled("Copy link") and tab.is_disabled("Try it")
+  pour(tab, [lemon(3, 5)])
+  expect tab.is_enabled("Copy link") and tab.is_enabled("Try it")
+  pour(tab, [soda(3, 5)])
+  expect tab.is_disabled("Copy link")
+    and tab.has_text(css(".recipe-card"), "Everything has canceled")
+  pour(tab, [soda(1, 5), soda(1, 5)])
+  expect tab.is_disabled("No drops left")
+}
+
+test "a copied link gives a friend the same pegs and colors, and fresh cups" {
+  tab = open_tab("/?make")
+  tab.click("Move pegs")
+  tab.click("Peg in row 5, hole 1")
+  pour(tab, [lemon(8, 10), soda(2, 65)])
+  tab.click("Copy link")
+  expect tab.is_visible("The link is copied. Send it to a friend!")
+
+  (site, some(query)) = (tab.copied() else "").cut('?') else panic("the link has no query")
+  expect site.starts_with("http")
+  friend = open_tab("/?{query}", browser: "friend")
+  expect friend.texts(css(".order b")).join(" ") == "pink pink purple purple purple purple blue"
+  expect friend.count(css(".peg")) == 11 and balances(friend) == "0 0 0 0 0 0 0"
+  pour(friend, [soda(1, 65), lemon(12, 10)])
+  expect friend.is_visible("Chef's kiss!")
+}
+
+test "a draft is still there after trying it, and after a reload" {
+  tab = open_tab("/?make")
+  tab.click("Move pegs")
+  tab.click("Peg in row 5, hole 1")
+  pour(tab, [lemon(8, 10)])
+  tab.click("Try it")
+  expect tab.texts(css("h2")) == ["Homemade"]
+  tab.back()
+  expect balances(tab) == "+4 +4 0 0 0 0 0"
+  tab.reload()
+  expect balances(tab) == "+4 +4 0 0 0 0 0" and tab.texts(css(".tray .poured")) == ["+8"]
+}
