@@ -1,6 +1,6 @@
 @import "stet/look";
 
-@palette { color: #7437b8; gray: warm }
+@palette { color: #7437b8 }
 
 /* The colors and the page's frame. Each view's own rules are in the .css file beside it. */
 :root {
@@ -74,7 +74,7 @@ body {
 @media (min-width: 800px) {
   .kitchen {
     grid-template-areas: "stage ." "stage header" "stage card" "stage controls" "stage .";
-    grid-template-columns: minmax(0, clamp(24rem, (100dvh - 8.5rem) * 0.95, 52rem)) 23rem;
+    grid-template-columns: minmax(0, clamp(24rem, (100dvh - 2rem) * 0.85, 52rem)) 23rem;
     grid-template-rows: 0 auto auto auto 1fr;
     gap: 0.8rem 2rem;
     align-content: center;
@@ -83,6 +83,12 @@ body {
   }
 
   .panel { padding: 1rem 1.2rem }
+}
+
+/* On a phone the card gives up its frame, to leave room for the board and the controls together. */
+@media (max-width: 799px) {
+  .recipe-card { padding: 0 0.3rem; border: 0; background: none; box-shadow: none; font-size: 0.87rem; line-height: 1.35 }
+  .controls { gap: 0.45rem; padding: 0.55rem 0.6rem }
 }
 
 @media (prefers-reduced-motion: reduce) {

@@ -51,3 +51,19 @@ test "a link that's damaged, or that asks for nothing, says so" {
   tab.click("Try the recipes")
   expect tab.texts(css("h2")) == ["Half and half"]
 }
+
+test "every screen fits a narrow phone" {
+  tab = open_tab(each("/?recipe=18", "/?special", "/?make", "/?puzzle=soup"))
+  tab.resize(320, 640)
+  expect not tab.overflows_horizontally(css("html"))
+}
+
+test "the board and the Drop button fit on the screen together" {
+  tab = open_tab("/")
+  (width, height) = each((390, 800), (1366, 660), (1920, 1000))
+  tab.resize(width, height)
+  for target in [css(".order"), "Drop"] {
+    box = tab.bounding_box(target)
+    expect box.y + box.height <= F64(height)
+  }
+}

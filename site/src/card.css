@@ -1,4 +1,4 @@
-section { display: grid; gap: 0.25rem; align-content: start }
+section { display: grid; gap: 0.1rem; align-content: start }
 
 hgroup { display: flex; flex-flow: row-reverse wrap; gap: 0 0.6rem; align-items: baseline; justify-content: space-between }
 hgroup p { display: flex; gap: 0.5rem; align-items: center; color: var(--primary-text); font-size: 0.7rem; font-weight: 700; letter-spacing: 0.07em; text-transform: uppercase }

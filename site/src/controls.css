@@ -1,11 +1,11 @@
-.dials { display: grid; gap: 0.6rem }
+.dials { display: grid; gap: 0.25rem }
 
 .liquids { display: grid; grid-template-columns: 1fr 1fr; gap: 0.5rem }
 
 .bottle {
   gap: 0.55rem;
   height: auto;
-  padding: 0.4rem 0.5rem;
+  padding: 0.15rem 0.4rem;
   border: 2px solid var(--edge);
   background: none;
   box-shadow: none;
@@ -24,7 +24,7 @@
 .size b { text-align: end; white-space: nowrap }
 
 .trigger { display: grid; grid-template-columns: 3.4rem 1fr 3.4rem; gap: 0.5rem }
-.trigger button { height: 3rem; font-size: 1.15rem }
+.trigger button { height: 2.8rem; font-size: 1.15rem }
 
 @media (min-width: 800px) {
   .dials { gap: 0.9rem }

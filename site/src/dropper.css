@@ -15,11 +15,16 @@ text { font-weight: 700; text-anchor: middle }
 .hanging { transform-origin: 0 97px; animation: swell 0.35s ease-out }
 .neck { fill: var(--liquid) }
 
+.cue { fill: none; stroke: #fff; stroke-width: 4; stroke-linecap: round; stroke-linejoin: round; opacity: 0.75 }
+.cue path { animation: beckon 0.8s ease-in-out 12 alternate }
+.leftward { --beckon: -10px }
+.rightward { --beckon: 10px }
+
 .droplet { fill: var(--liquid) }
 .droplet .glint { fill: #fff; opacity: 0.8 }
 .droplet text { fill: #2b2040 }
 
-.streams path { fill: none; stroke: var(--liquid); stroke-linecap: round; opacity: 0.7 }
+.streams path { fill: none; stroke: var(--liquid); stroke-linecap: round; opacity: 0.85 }
 .streams circle { fill: var(--board); stroke: var(--liquid); stroke-width: 2 }
 .streams text { fill: var(--liquid) }
 
@@ -27,3 +32,4 @@ text { font-weight: 700; text-anchor: middle }
 .forecast text { fill: var(--on-juice); font-size: 23px }
 
 @keyframes swell { from { scale: 0 } }
+@keyframes beckon { to { translate: var(--beckon) 0 } }

@@ -37,6 +37,14 @@ pub view Dropper(drop: Drop, is_loaded: Bool) {
   </g>
 }
 
+// Arrows on each side of the drop, which invite someone to drag it.
+pub view DragCue(drop: Drop) {
+  <g class="cue" transform="translate({drop.x()} {release_y})">
+    <path class="leftward" d="M -46 -12 l -12 12 l 12 12"/>
+    <path class="rightward" d="M 46 -12 l 12 12 l -12 12"/>
+  </g>
+}
+
 // This takes its color from a class on an element around it.
 pub view Droplet(units: Units, at: Point) {
   live size = F64(radius(units))

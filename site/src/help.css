@@ -15,4 +15,8 @@ h2 { font-size: 1.6rem; outline: none }
   text-align: center;
 }
 
+ol { display: grid; gap: 0.4rem }
+
+.help :global(.shortcuts) { columns: 3; column-gap: 1.5rem; font-size: 0.9rem }
+
 button { width: 100%; height: 2.8rem }

@@ -36,7 +36,7 @@ pub view Help(on.close) {
     <p>
       "A win earns three stars, less one for the spare drop and one for any hints. Undo is free."
     </p>
-    <shortcuts.Sheet class="keys wide-only" commands={keys.commands}/>
+    <shortcuts.Sheet class="wide-only" commands={keys.commands}/>
     <button class="primary" on.click={on.close()}>"Back to the kitchen"</button>
   </dialog.Dialog>
 }

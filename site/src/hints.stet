@@ -26,7 +26,7 @@ pub view Hints(bench: workbench, solution: [Drop], edit shown: Size) {
     if @shown < solution.size {
       <button class="small ghost" on.click={show_next()}>
         <Icon name={icons.lightbulb}/>
-        if @shown == 0 { "Hint, for a star" } else { "Another hint" }
+        if @shown == 0 { "Hint (costs a star)" } else { "Another hint" }
       </button>
     }
   </div>

@@ -7,7 +7,7 @@ with test_tabs, Speaker = QuietSpeaker {}
 
 test "each hint loads the dropper, and following them all wins two stars" {
   tab = open_tab("/?recipe=6")
-  tab.click("Hint, for a star")
+  tab.click("Hint (costs a star)")
   expect forecast(tab) == ["cup 2 +4 pink", "cup 4 +6 pink"]
   tab.click("Another hint")
   expect tab.texts(css(".hint")) == ["+10 at mark 26", "−10 at mark 42"]
@@ -23,7 +23,7 @@ test "each hint loads the dropper, and following them all wins two stars" {
 
 test "starting over doesn't win back a hint's star, but playing again does" {
   tab = open_tab("/")
-  tab.click("Hint, for a star")
+  tab.click("Hint (costs a star)")
   pour(tab, [lemon(1, 30)])
   tab.click("Start over")
   pour(tab, [lemon(4, 25), lemon(4, 35)])

@@ -9,12 +9,12 @@ test "every key does what the help says, with nothing focused" {
   tab = open_tab("/")
   for key in ["right", "right", "left", "up", "down", "down", "s", "d"] { tab.press(key) }
   wait(2s)
-  expect aimed_mark(tab) == 16 and balances(tab) == "0 −7 0 0 0 0 0"
+  expect aimed_mark(tab) == 29 and balances(tab) == "0 0 −5 −2 0 0 0"
   for key in ["l", "down", "d"] { tab.press(key) }
   wait(2s)
-  expect balances(tab) == "0 −1 0 0 0 0 0"
+  expect balances(tab) == "0 0 −1 0 0 0 0"
   tab.press("z")
-  expect balances(tab) == "0 −7 0 0 0 0 0"
+  expect balances(tab) == "0 0 −5 −2 0 0 0"
   tab.press("r")
   expect balances(tab) == "0 0 0 0 0 0 0"
 }
@@ -30,12 +30,12 @@ test "the keys can't make a drop too large or too small, or pour one too many" {
     wait(2s)
   }
 
-  expect balances(tab) == "0 +2 0 0 0 0 0"
+  expect balances(tab) == "0 0 +2 0 0 0 0"
 }
 
 test "Space on the board drops, but not once the recipe is made" {
   tab = open_tab("/")
-  tab.click("Hint, for a star")
+  tab.click("Hint (costs a star)")
   for _ in 0..2 {
     tab.press_in(css("#picture"), "space")
     wait(2s)
@@ -47,7 +47,7 @@ test "Space on the board drops, but not once the recipe is made" {
 test "the size slider keeps its own arrow keys" {
   tab = open_tab("/")
   tab.press_in("Size", "right")
-  expect aimed_mark(tab) == 15 and tab.is_visible("9 units")
+  expect aimed_mark(tab) == 28 and tab.is_visible("9 units")
 }
 
 test "the help gives each color's balances, and keys do nothing behind it" {

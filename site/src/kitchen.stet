@@ -14,8 +14,9 @@ pub data Fall { flight: Flight, before: Cups, seconds: F64 = 0.0 }
 pub helper workbench(pegs: Pegboard, fresh_pours: Pours, goal: Pattern?) {
   pub var pours = fresh_pours
 
-  // The drop that hangs from the dropper.
-  pub var loaded = Drop { liquid: :lemon, units: 8, mark: 15 }
+  // The drop that hangs from the dropper. It starts where it glances off the first recipe's peg.
+  pub var loaded = Drop { liquid: :lemon, units: 8, mark: 28 }
+  pub var has_aimed = false
   pub var fall: Fall? = none
 
   pub live board = pegs
@@ -32,7 +33,11 @@ pub helper workbench(pegs: Pegboard, fresh_pours: Pours, goal: Pattern?) {
   pub fn load(drop: Drop) { @loaded = drop }
   pub fn choose(liquid: Liquid) { @loaded.liquid = liquid }
   pub fn resize(units: Int) { @loaded.units = units.clamp(1, max_units) }
-  pub fn aim(mark: Int) { @loaded.mark = mark.clamp(first_mark, last_mark) }
+
+  pub fn aim(mark: Int) {
+    @loaded.mark = mark.clamp(first_mark, last_mark)
+    @has_aimed = true
+  }
 
   pub fn pour() {
     before = copy @cups

@@ -30,13 +30,14 @@ test "soda cancels lemon, as the forecast said that it would" {
   expect balances(tab) == "0 0 0 −4 0 0 0"
   expect colors(tab) == "purple purple purple green purple purple purple"
   expect tab.texts(css(".tray li")) == ["+8", "−12"]
+  expect tab.texts(css(".order .sr-only"))[3] == "The cup is green, at −4."
 }
 
 test "pressing Drop twice pours once" {
   tab = open_tab("/")
   tab.double_click("Drop")
   wait(3s)
-  expect balances(tab) == "0 +8 0 0 0 0 0" and tab.texts(css(".tray li")) == ["+8", "spare"]
+  expect balances(tab) == "0 0 +6 +2 0 0 0" and tab.texts(css(".tray li")) == ["+8", "spare"]
 }
 
 test "changing the dropper doesn't change a drop that's falling" {
@@ -45,7 +46,7 @@ test "changing the dropper doesn't change a drop that's falling" {
   wait(200ms)
   load(tab, soda(3, 25))
   wait(2s)
-  expect balances(tab) == "0 +8 0 0 0 0 0"
+  expect balances(tab) == "0 0 +6 +2 0 0 0"
 }
 
 test "when the drops run out, Undo puts the last one back in the dropper" {
@@ -77,7 +78,7 @@ test "a drop lands even if the tab was hidden while it fell" {
   wait(1m)
   tab.show()
   wait(100ms)
-  expect balances(tab) == "0 +8 0 0 0 0 0"
+  expect balances(tab) == "0 0 +6 +2 0 0 0"
 }
 
 test "for someone who asks for less motion, a drop lands at once" {
@@ -85,5 +86,5 @@ test "for someone who asks for less motion, a drop lands at once" {
   tab.set_reduced_motion(true)
   tab.click("Drop")
   wait(200ms)
-  expect balances(tab) == "0 +8 0 0 0 0 0"
+  expect balances(tab) == "0 0 +6 +2 0 0 0"
 }

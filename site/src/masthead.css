@@ -21,6 +21,8 @@ nav > * {
 
 nav > :hover, nav > [aria-current] { border-color: var(--primary); color: var(--primary-text) }
 
+@media (max-width: 374px) { nav :global(svg) { display: none } }
+
 @media (min-width: 800px) {
   header { row-gap: 0.7rem }
   img { width: 2.3rem }

@@ -16,7 +16,7 @@ li {
   border-radius: 1.6cqw;
   background: var(--juice);
   color: var(--on-juice);
-  font-size: max(2.4cqw, 0.66rem);
+  font-size: max(2.4cqw, min(3cqw, 0.66rem));
   line-height: 1.3;
   text-align: center;
   white-space: nowrap;
@@ -34,7 +34,7 @@ small { color: inherit; font-size: 0.9em }
 
 .tick {
   position: absolute;
-  top: -1.6cqw;
+  top: -0.95em;
   right: -0.6cqw;
   display: grid;
   place-content: center;

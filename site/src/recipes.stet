@@ -13,7 +13,7 @@ pub const chapter_titles: List<Text> = ["First squeezes", "Getting the knack", "
 pub const book: List<Recipe> = [
   recipe(
     "Half and half",
-    "Drag across the board to aim at the peg, and then press Drop. A square hit splits a drop down the middle.",
+    "Lemon turns red cabbage juice pink. Drag the dropper until it would hit the peg squarely, and press Drop.",
     layouts.left_peg,
     [lemon(10, 30)],
   ),

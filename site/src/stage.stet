@@ -1,6 +1,6 @@
 // The whole picture, across which the dropper is dragged.
 import ./kitchen { workbench }
-import ./dropper { Dropper, Forecast, Ruler, Streams }
+import ./dropper { DragCue, Dropper, Forecast, Ruler, Streams }
 import ./flight { Flight }
 import ./pegboard
 import ./pouring { Mark, first_mark, last_mark, mark_spacing }
@@ -57,6 +57,7 @@ pub view Picture(bench: workbench) {
     if bench.can_pour { <Streams flight={Flight(bench.board, bench.loaded)}/> }
     <scenery.Pegs board={bench.board}/>
     <Dropper drop={bench.loaded} is_loaded={bench.can_pour}/>
+    if bench.can_pour and not bench.has_aimed { <DragCue drop={bench.loaded}/> }
     if bench.fall is some(fall) { <Falling fall={fall}/> }
     if bench.is_solved { <Fizz cups={bench.cups}/> }
     <scenery.Shelf cups={bench.cups}/>

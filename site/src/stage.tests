@@ -8,9 +8,9 @@ with test_tabs, Speaker = QuietSpeaker {}
 test "dragging aims the dropper, and just passing over the board doesn't" {
   tab = open_tab("/")
   point_at_mark(tab, 50)
-  expect aimed_mark(tab) == 15
+  expect aimed_mark(tab) == 28 and tab.count(css(".cue")) == 1
   tab.pointer_down()
-  expect aimed_mark(tab) == 50
+  expect aimed_mark(tab) == 50 and tab.count(css(".cue")) == 0
   point_at_mark(tab, 30)
   tab.pointer_up()
   point_at_mark(tab, 60)
@@ -35,10 +35,11 @@ test "the dropper stops at the ends of the ruler" {
 
 test "the guide follows the aim, the size and the liquid" {
   tab = open_tab("/")
+  for _ in 15..28 { tab.click("Aim left") }
   expect forecast(tab) == ["cup 2 +8 pink"] and tab.count(css(".streams path")) == 1
   for _ in 15..28 { tab.click("Aim right") }
   expect forecast(tab) == ["cup 3 +6 pink", "cup 4 +2 magenta"]
-  expect tab.count(css(".streams path")) == 3
+  expect tab.count(css(".streams path")) == 3 and tab.texts(css(".streams text")) == ["8"]
 
   tab.type("Size", "4")
   tab.click("Soda water")
@@ -54,7 +55,7 @@ test "a touch that's interrupted puts the dropper back, and a second finger does
   tab.finger_down(css("#picture"), 100.0, 300.0, finger: 2)
   expect aimed_mark(tab) == 50
   tab.cancel_touch()
-  expect aimed_mark(tab) == 15
+  expect aimed_mark(tab) == 28
 
   tab.finger_down(css("#picture"), 200.0, 300.0)
   tab.finger_up()

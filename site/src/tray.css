@@ -1,4 +1,4 @@
-.tray { display: flex; align-items: center }
+.tray { display: flex; flex-wrap: wrap; align-items: center; justify-content: end }
 .tray button:not(.icon) { padding-inline: 0.5rem }
 
 ol { display: flex; flex: 1; gap: 0.25rem; margin: 0; padding: 0; list-style: none }
