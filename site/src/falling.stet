@@ -2,6 +2,8 @@
 import ./pegboard { Hole, Pegboard, row_count }
 import ./splitting { Units, reach, shaving }
 
+must only panic explicitly
+
 pub const cup_count = 7
 pub const cup_width = 100
 
@@ -29,11 +31,33 @@ pub type Course { pub readonly piece: Piece, pub readonly fate: Fate }
     :splits(_, larger, smaller) =>
       @piece.units > 1 and larger.piece.units + smaller.piece.units == @piece.units
   }
+  // The smaller piece is the shaving for that hit, and the two go down opposite sides of the peg.
+  claim if @fate is :splits(peg, larger, smaller) {
+    is_in_way(peg, @piece)
+      and smaller.piece.units == shaving(@piece.units, (@piece.x - peg.x()).abs())
+      and (larger.piece.x < peg.x() < smaller.piece.x or smaller.piece.x < peg.x() < larger.piece.x)
+  }
+
+spec fn is_in_way(peg: Hole, piece: Piece) -> Bool {
+  -reach(piece.units) < piece.x - peg.x() < reach(piece.units)
+}
 
 // The course of a piece that starts just above `from_row`.
 pub fn trace(board: Pegboard, piece: Piece, from_row: Size = 0) -> Course {
   decreases max(row_count - from_row, 0)
   claim result.piece == piece
+
+  // A piece stops at the first peg in its way, and only lands if there's none.
+  claim match result.fate {
+    :lands(_) => every peg in board.pegs { peg.row < from_row or not is_in_way(peg, piece) }
+    :rolls_off(hit, _) | :splits(hit, _, _) => board.has_peg(hit)
+      and hit.row >= from_row
+      and is_in_way(hit, piece)
+      and every peg in board.pegs {
+        not (from_row <= peg.row < hit.row and is_in_way(peg, piece))
+      }
+  }
+
   claim terminates
 
   if from_row >= row_count { return Course { piece, fate: :lands(place_below(piece.x)) } }
@@ -53,7 +77,7 @@ pub fn trace(board: Pegboard, piece: Piece, from_row: Size = 0) -> Course {
 // The pieces that leave a peg. The larger stays on the side that the drop came down, and the
 // shaving, if there is one, goes down the other.
 fn strike(piece: Piece, peg: Hole) -> (Piece, Piece?) {
-  proved require -reach(piece.units) < piece.x - peg.x() < reach(piece.units)
+  proved require is_in_way(peg, piece)
 
   shaved = shaving(piece.units, (piece.x - peg.x()).abs())
   kept = piece.units - shaved

@@ -1,6 +1,8 @@
 // How a peg divides a drop. Lengths are whole numbers of the picture's units, so the same drop
 // always splits in the same way, on any device.
 
+must only panic explicitly
+
 pub const max_units = 12
 pub const peg_radius = 12
 
