@@ -67,3 +67,10 @@ test "the board and the Drop button fit on the screen together" {
     expect box.y + box.height <= F64(height)
   }
 }
+
+test "clicking about at random never breaks the page" {
+  set_time_limit(120s)
+  tab = open_tab(each("/?recipe=9", "/?make"))
+  tab.run_random_steps(60)
+  expect tab.count(css(".cup")) == 7
+}
