@@ -10,6 +10,7 @@ test "the first recipe shows its peg, seven purple cups and the colors to make" 
   expect tab.attribute(css(".peg"), "transform") == "translate(300 360)"
   expect tab.count(css(".cup.purple")) == 7
   expect tab.texts(css(".order b")).join(" ") == "purple purple pink pink purple purple purple"
+  expect tab.texts(css(".order small")) == ["0", "0", "≥ +4", "≥ +4", "0", "0", "0"]
   expect tab.count(css(".order .tick")) == 5
 }
 

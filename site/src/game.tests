@@ -50,15 +50,16 @@ test "cups that only match partway through a fall don't win" {
   expect tab.stored(:local, "pink-purple-green.progress") is none
 }
 
-test "every recipe can be won on the page with its own drops" {
+test "every recipe can be won on the page with its own drops, and leads to the next" {
   set_time_limit(120s)
-  tab = open_tab("/")
+  index = each(0..18)
+  recipe = recipes.book[index]
+  tab = open_tab("/?recipe={index + 1}")
   tab.set_frame_rate(2)
-  for number, recipe in recipes.book {
-    expect tab.texts(css("h2")) == [recipe.title]
-    expect tab.count(css(".peg")) == recipe.puzzle.board.pegs.size
-    pour(tab, recipe.puzzle.solution)
-    expect colors(tab) == tab.texts(css(".order b")).join(" ") and tab.is_visible("Chef's kiss!")
-    if number < 17 { tab.click("Next recipe") }
-  }
+  expect tab.count(css(".peg")) == recipe.puzzle.board.pegs.size
+  pour(tab, recipe.puzzle.solution)
+  expect colors(tab) == tab.texts(css(".order b")).join(" ") and tab.is_visible("Chef's kiss!")
+
+  tab.click(css(".victory a"))
+  expect tab.texts(css("h2")) == [recipes.book.get(index + 1)?.title else "Today's special"]
 }

@@ -11,8 +11,12 @@ test "a drop splits on the peg, and the cups change only when its pieces land" {
   tab.click("Drop")
   wait(200ms)
   expect tab.texts(css(".droplet text")) == ["8"] and forecast(tab).is_empty()
-  wait(500ms)
+  wait(550ms)
   expect tab.texts(css(".droplet text")) == ["6", "2"]
+
+  // By now the six units have swerved to 48 left of the peg, and the two to 71 right of it.
+  expect tab.count(css(".droplet[transform^='translate(252.0 ']", text: "6")) == 1
+  expect tab.count(css(".droplet[transform^='translate(371.0 ']", text: "2")) == 1
   expect balances(tab) == "0 0 0 0 0 0 0"
   wait(1s)
   expect tab.count(css(".falling .droplet")) == 0

@@ -1,6 +1,6 @@
 import test_tabs { css, open_tab }
 
-import ./playing { QuietSpeaker, aimed_mark, forecast, point_at_mark }
+import ./playing { QuietSpeaker, aimed_mark, forecast, lemon, load, point_at_mark }
 import ./speaker { Speaker }
 
 with test_tabs, Speaker = QuietSpeaker {}
@@ -16,6 +16,7 @@ test "dragging aims the dropper, and just passing over the board doesn't" {
   point_at_mark(tab, 60)
   expect aimed_mark(tab) == 30
   expect tab.attribute(css(".dropper"), "transform") == "translate(300 0)"
+  expect tab.texts(css(".bulb text")) == ["30"]
 }
 
 test "the dropper stops at the ends of the ruler" {
@@ -60,4 +61,14 @@ test "a touch that's interrupted puts the dropper back, and a second finger does
   tab.finger_down(css("#picture"), 200.0, 300.0)
   tab.finger_up()
   expect aimed_mark(tab) == 20
+}
+
+test "the guide draws a stream to the peg, and one from there into each cup" {
+  tab = open_tab("/")
+  load(tab, lemon(12, 30))
+  expect [1, 2, 3].map(n => tab.attribute(css(".streams path:nth-of-type({n})"), "d") else "") == [
+    "M 300 128 Q 300 128 300 164 V 320",
+    "M 300 320 Q 364 320 364 396 V 548 C 364 564 364 580 364 596",
+    "M 300 320 Q 236 320 236 396 V 548 C 236 564 236 580 236 596",
+  ]
 }

@@ -60,3 +60,14 @@ test "a draft is still there after trying it, and after a reload" {
   tab.reload()
   expect balances(tab) == "+4 +4 0 0 0 0 0" and tab.texts(css(".tray .poured")) == ["+8"]
 }
+
+test "pressing a peg in the picture pulls that peg out" {
+  tab = open_tab("/?make")
+  tab.click("Move pegs")
+  peg = tab.bounding_box(css(".peg[transform='translate(500 436)'] .dowel"))
+  button = tab.bounding_box("Peg in row 4, hole 9")
+  expect (peg.x + peg.width / 2.0).is_near(button.x + button.width / 2.0, 1.0)
+  expect (peg.y + peg.height / 2.0).is_near(button.y + button.height / 2.0, 1.0)
+  tab.click("Peg in row 4, hole 9")
+  expect tab.count(css(".peg")) == 9 and tab.count(css(".peg[transform='translate(500 436)']")) == 0
+}
