@@ -6,7 +6,7 @@ import ./frame { Frame }
 import ./hints { Hints }
 import ./kitchen { workbench }
 import ./order { Order }
-import ./puzzles { Pattern }
+import ./puzzles { Puzzle }
 import ./recipes { Recipe }
 import ./saved
 import ./sounds
@@ -47,7 +47,7 @@ pub view Game(series: Str, recipe: Recipe, saved_as: Text?, children: view()) {
   <Frame bench={@bench}>
     <Card series={series} title={recipe.title} stars={@best}>
       <p>{recipe.advice}</p>
-      <Status bench={@bench} pattern={@puzzle.pattern}/>
+      <Status bench={@bench} puzzle={@puzzle}/>
     </Card>
     <div class="stage" class.solved={@bench.is_solved}>
       <Picture bench={@bench}/>
@@ -72,9 +72,8 @@ pub view Game(series: Str, recipe: Recipe, saved_as: Text?, children: view()) {
   </Frame>
 }
 
-view Status(bench: workbench, pattern: Pattern) {
-  live matches = puzzles.count_matches(bench.cups, pattern)
-  live par = bench.pours.allowed - 1
+view Status(bench: workbench, puzzle: Puzzle) {
+  live matches = puzzles.count_matches(bench.cups, puzzle.pattern)
 
   <p class="verdict" role="status">
     if bench.is_falling {
@@ -82,7 +81,7 @@ view Status(bench: workbench, pattern: Pattern) {
     } else if bench.is_solved {
       "All {cup_count} cups match their tags."
     } else if bench.pours.drops.is_empty() {
-      "Match the cups to their tags in {@par.with_noun("drop", "drops")}."
+      "Match the cups to their tags in {puzzle.par().with_noun("drop", "drops")}."
     } else if bench.pours.left() == 0 {
       "{@matches} of {cup_count} match. Undo a drop, or start over."
     } else {

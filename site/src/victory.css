@@ -3,6 +3,7 @@
 .victory .earned { animation: arrive 0.5s ease-out backwards }
 
 h3 { font-size: 1.5rem }
+p { text-wrap: balance }
 
 .onward { display: grid; grid-template-columns: auto 1fr; gap: 0.5rem; width: 100%; margin-top: 0.5rem }
 .onward > :global(*) { height: 3rem; padding-inline: 1.1rem; font-size: 1rem }
