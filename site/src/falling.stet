@@ -121,6 +121,9 @@ pub proof fn nothing_is_spilled(course: Course) {
     :splits(_, larger, smaller) => {
       nothing_is_spilled(larger)
       nothing_is_spilled(smaller)
+      prove every place in 0..cup_count {
+        course.units_into(place) == larger.units_into(place) + smaller.units_into(place)
+      }
     }
   }
 }
