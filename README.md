@@ -64,8 +64,8 @@ cup that holds more than 2^56 units.
 
 ## What's only tested
 
-- How far each piece is thrown, and which way a dead heat goes. The whole fall is compared with a
-  slow model, on generated boards.
+- How far each piece is thrown, which way a dead heat goes, and that a piece is counted in the cup
+  that it landed in. The whole fall is compared with a slow model, on generated boards.
 - That the order of the drops makes no difference, and what the spare drop and hints each cost.
 - That no recipe in the book can be made in fewer drops than its par, by trying every combination.
   A special or a friend's puzzle may have a shorter answer.
