@@ -42,22 +42,37 @@ spec fn is_in_way(peg: Hole, piece: Piece) -> Bool {
   -reach(piece.units) < piece.x - peg.x() < reach(piece.units)
 }
 
+// This piece stops at the first peg in its way, and only lands if there's none. So does every piece
+// that comes of it, starting from the row just below that peg.
+pub spec fn follows_pegs(board: Pegboard, course: Course, from_row: Int) -> Bool {
+  match course.fate {
+    :lands(_) => is_clear(board, course.piece, from_row, row_count)
+    :rolls_off(peg, onward) => is_first_in_way(board, peg, course.piece, from_row)
+      and follows_pegs(board, onward, peg.row + 1)
+    :splits(peg, larger, smaller) => is_first_in_way(board, peg, course.piece, from_row)
+      and follows_pegs(board, larger, peg.row + 1)
+      and follows_pegs(board, smaller, peg.row + 1)
+  }
+}
+
+spec fn is_first_in_way(board: Pegboard, peg: Hole, piece: Piece, from_row: Int) -> Bool {
+  board.pegs.has(peg)
+    and peg.row >= from_row
+    and is_in_way(peg, piece)
+    and is_clear(board, piece, from_row, peg.row)
+}
+
+spec fn is_clear(board: Pegboard, piece: Piece, from_row: Int, before_row: Int) -> Bool {
+  every peg in board.pegs {
+    not (from_row <= peg.row < before_row and is_in_way(peg, piece))
+  }
+}
+
 // The course of a piece that starts just above `from_row`.
 pub fn trace(board: Pegboard, piece: Piece, from_row: Size = 0) -> Course {
   decreases max(row_count - from_row, 0)
   claim result.piece == piece
-
-  // A piece stops at the first peg in its way, and only lands if there's none.
-  claim match result.fate {
-    :lands(_) => every peg in board.pegs { peg.row < from_row or not is_in_way(peg, piece) }
-    :rolls_off(hit, _) | :splits(hit, _, _) => board.has_peg(hit)
-      and hit.row >= from_row
-      and is_in_way(hit, piece)
-      and every peg in board.pegs {
-        not (from_row <= peg.row < hit.row and is_in_way(peg, piece))
-      }
-  }
-
+  claim follows_pegs(board, result, from_row)
   claim terminates
 
   if from_row >= row_count { return Course { piece, fate: :lands(place_below(piece.x)) } }

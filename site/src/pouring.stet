@@ -17,6 +17,10 @@ pub data Drop { liquid: Liquid, units: Units, mark: Mark }
 pub fn Drop.x(self) -> Int { @mark * mark_spacing }
 
 pub fn Drop.course(self, board: Pegboard) -> Course {
+  // The whole drop starts at its mark, above the top row.
+  claim result.piece.units == @units and result.piece.x == @mark * mark_spacing
+  claim falling.follows_pegs(board, result, 0)
+
   falling.trace(board, Piece { units: @units, x: @x() })
 }
 
