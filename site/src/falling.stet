@@ -26,7 +26,7 @@ pub type Fate =
 // A piece, and all that becomes of it. These claims hold at every peg on the way down.
 pub type Course { pub readonly piece: Piece, pub readonly fate: Fate }
   claim match @fate {
-    :lands(place) => place * cup_width <= @piece.x <= (place + 1) * cup_width
+    :lands(place) => is_over(place, @piece)
     :rolls_off(_, onward) => @piece.units == 1 and onward.piece.units == 1
     :splits(_, larger, smaller) =>
       @piece.units > 1 and larger.piece.units + smaller.piece.units == @piece.units
@@ -37,6 +37,31 @@ pub type Course { pub readonly piece: Piece, pub readonly fate: Fate }
       and smaller.piece.units == shaving(@piece.units, (@piece.x - peg.x()).abs())
       and (larger.piece.x < peg.x() < smaller.piece.x or smaller.piece.x < peg.x() < larger.piece.x)
   }
+  // The larger piece, or a single unit, stays on its own side of the peg.
+  claim match @fate {
+    :lands(_) => true
+    :rolls_off(peg, kept) | :splits(peg, kept, _) => if goes_right_of(peg.x(), @piece) {
+      kept.piece.x > peg.x()
+    } else {
+      kept.piece.x < peg.x()
+    }
+  }
+  // The lighter piece is thrown further, and equal pieces are thrown equally far.
+  claim if @fate is :splits(peg, larger, smaller) {
+    spec near = (larger.piece.x - peg.x()).abs()
+    spec far = (smaller.piece.x - peg.x()).abs()
+    if larger.piece.units > smaller.piece.units { near < far } else { near == far }
+  }
+
+// In a dead heat, a piece goes toward the middle of the board, and at the very middle it goes
+// right.
+spec fn goes_right_of(line_x: Int, piece: Piece) -> Bool {
+  if piece.x == line_x { line_x * 2 <= pegboard.width } else { piece.x > line_x }
+}
+
+spec fn is_over(place: Int, piece: Piece) -> Bool {
+  goes_right_of(place * cup_width, piece) and not goes_right_of((place + 1) * cup_width, piece)
+}
 
 spec fn is_in_way(peg: Hole, piece: Piece) -> Bool {
   -reach(piece.units) < piece.x - peg.x() < reach(piece.units)
