@@ -140,9 +140,22 @@ fn place_below(x: Int) -> Place {
   if tips_right(x, place * cup_width) { place } else { place - 1 }
 }
 
+// The pieces that are left when all the pegs have been passed.
+spec fn last_pieces(course: Course) -> [Piece] {
+  match course.fate {
+    :lands(_) => [course.piece]
+    :rolls_off(_, onward) => last_pieces(onward)
+    :splits(_, larger, smaller) => last_pieces(larger) + last_pieces(smaller)
+  }
+}
+
 // How many of this course's units end up in one cup.
 pub fn Course.units_into(self, place: Place) -> Size {
   claim result <= @piece.units
+
+  // A cup gets all of each piece that comes down over it, and nothing else.
+  claim result
+    == last_pieces(self).sum(piece => if is_over(place, piece) { piece.units } else { 0 })
 
   match @fate {
     :lands(landing) => if landing == place { @piece.units } else { 0 }

@@ -1,6 +1,6 @@
 // Pours drops through a pegboard into the row of cups, and limits how many may be poured.
 import ./chemistry { Cup, Liquid }
-import ./falling { Course, Piece, cup_count }
+import ./falling { Course, Piece, Place, cup_count }
 import ./pegboard { Pegboard }
 import ./splitting { Units }
 
@@ -30,14 +30,29 @@ spec fn units_poured(drops: [Drop], liquid: Liquid) -> Int {
   drops.sum(drop => if drop.liquid == liquid { drop.units } else { 0 })
 }
 
+spec fn units_landed(board: Pegboard, drops: [Drop], liquid: Liquid, place: Place) -> Int {
+  drops.sum(drop => if drop.liquid == liquid { drop.course(board).units_into(place) } else { 0 })
+}
+
+// Each cup holds just what these drops sent into it.
+spec fn are_filled_by(cups: Cups, board: Pegboard, drops: [Drop]) -> Bool {
+  every place in 0..cup_count {
+    cups[place].lemon == units_landed(board, drops, :lemon, place)
+      and cups[place].soda == units_landed(board, drops, :soda, place)
+  }
+}
+
 // The cups after these drops have fallen into fresh ones.
 pub fn cups_after(board: Pegboard, drops: [Drop]) -> Cups {
+  claim are_filled_by(result, board, drops)
+
   // The cups hold all of each liquid that was poured, and no more.
   claim result.sum(cup => cup.lemon) == units_poured(drops, :lemon)
   claim result.sum(cup => cup.soda) == units_poured(drops, :soda)
 
   var cups = [Cup {}; cup_count]
   for at, drop in drops {
+    invariant are_filled_by(cups, board, drops[..at])
     invariant cups.sum(cup => cup.lemon) == units_poured(drops[..at], :lemon)
     invariant cups.sum(cup => cup.soda) == units_poured(drops[..at], :soda)
 
@@ -45,6 +60,13 @@ pub fn cups_after(board: Pegboard, drops: [Drop]) -> Cups {
   }
 
   cups
+}
+
+pub proof fn order_makes_no_difference(board: Pegboard, drops: [Drop], shuffled: [Drop]) {
+  require is_permutation(drops, shuffled)
+  claim if cups_after(board, drops) returns one and cups_after(board, shuffled) returns other {
+    one == other
+  }
 }
 
 // The cups after one more drop has run its course.
