@@ -10,6 +10,8 @@ import ./splitting { Units }
 pub data Design { board: Pegboard, drops: List<Drop> } where drops.size <= max_par
 
 pub fn Design.pours(self) -> Pours {
+  claim result.drops == @drops and result.allowed == max_par
+
   var pours = Pours(max_par)
   for drop in @drops { _ = pours.add(drop) }
 

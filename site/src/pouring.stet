@@ -93,10 +93,19 @@ pub fn cups_with(cups: Cups, liquid: Liquid, course: Course) -> Cups {
 // The drops that have been poured so far, of the few that are allowed.
 pub type Pours { pub readonly allowed: Size, pub readonly drops: List<Drop> }
   claim @drops.size <= @allowed
+  claim every method { @allowed == old @allowed }
 
-pub fn Pours.new(allowed: Size) -> Pours { Pours { allowed, drops: [] } }
+pub fn Pours.new(allowed: Size) -> Pours {
+  claim result.allowed == allowed and result.drops.is_empty()
 
-pub fn Pours.left(self) -> Size { @allowed - @drops.size }
+  Pours { allowed, drops: [] }
+}
+
+pub fn Pours.left(self) -> Size {
+  claim result + @drops.size == @allowed
+
+  @allowed - @drops.size
+}
 
 // Returns false if there are no drops left.
 pub fn Pours.add(edit self, drop: Drop) -> Bool {
@@ -108,6 +117,16 @@ pub fn Pours.add(edit self, drop: Drop) -> Bool {
   true
 }
 
-pub fn Pours.take_back(edit self) -> Drop? { @drops.pop() }
+pub fn Pours.take_back(edit self) -> Drop? {
+  // Just the latest drop comes back, and the others stay as they were.
+  claim (result is none) == (old @drops).is_empty()
+  claim old @drops == if result is some(drop) { @drops + [drop] } else { @drops }
 
-pub fn Pours.clear(edit self) { @drops.clear() }
+  @drops.pop()
+}
+
+pub fn Pours.clear(edit self) {
+  claim @drops.is_empty()
+
+  @drops.clear()
+}
