@@ -22,6 +22,11 @@ pub type Puzzle {
 
 // This is none if there are too many drops, or if they leave every cup purple.
 pub fn Puzzle.of(board: Pegboard, solution: [Drop]) -> Puzzle? {
+  claim (result is not none)
+    == (1 <= solution.size <= max_par
+      and cups_after(board, solution).any(cup => cup.lemon != cup.soda))
+  claim if result is some(puzzle) { puzzle.board == board and puzzle.solution == solution }
+
   if not (1 <= solution.size <= max_par) { return none }
   pattern = pattern_of(cups_after(board, solution))
   if pattern.all(shade => shade == :purple) { return none }
@@ -29,6 +34,8 @@ pub fn Puzzle.of(board: Pegboard, solution: [Drop]) -> Puzzle? {
 }
 
 pub fn pattern_of(cups: Cups) -> Pattern {
+  claim every place in 0..cup_count { result[place] == cups[place].shade() }
+
   var pattern = [Shade.purple; cup_count]
   for place, cup in cups { pattern[place] = cup.shade() }
 
@@ -42,6 +49,8 @@ pub fn shows(cups: Cups, pattern: Pattern) -> Bool {
 }
 
 pub fn count_matches(cups: Cups, pattern: Pattern) -> Size {
+  claim result == range_list(0, cup_count).count(place => cups[place].shade() == pattern[place])
+
   var matches: Size = 0
   for place, cup in cups {
     if cup.shade() == pattern[place] { matches += 1 }
@@ -64,7 +73,11 @@ pub fn Puzzle.fresh_pours(self) -> Pours {
 // star, and so does looking at any hints.
 pub fn Puzzle.stars_for(self, drops: [Drop], was_hinted: Bool) -> Stars? {
   claim (result is not none) == shows(cups_after(@board, drops), @pattern)
-  claim if result is some(stars) { (stars == 3) == (drops.size <= @par() and not was_hinted) }
+  claim if result is some(stars) {
+    spec used_spare = drops.size > @solution.size
+    (stars == 3) == (not used_spare and not was_hinted)
+      and (stars == 1) == (used_spare and was_hinted)
+  }
 
   if not shows(cups_after(@board, drops), @pattern) { return none }
   3 - (if drops.size > @par() { 1 } else { 0 }) - (if was_hinted { 1 } else { 0 })
@@ -73,4 +86,8 @@ pub fn Puzzle.stars_for(self, drops: [Drop], was_hinted: Bool) -> Stars? {
 pub proof fn every_puzzle_can_be_won(puzzle: Puzzle) {
   claim puzzle.solution.size <= puzzle.fresh_pours().allowed
   claim if puzzle.stars_for(puzzle.solution, false) returns stars { stars == 3 }
+}
+
+pub proof fn no_puzzle_is_won_without_pouring(puzzle: Puzzle, was_hinted: Bool) {
+  claim if puzzle.stars_for([], was_hinted) returns stars { stars is none }
 }
