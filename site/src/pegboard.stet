@@ -26,7 +26,15 @@ pub fn all_holes() -> List<Hole> {
 }
 
 // Two pegs in neighboring holes of a row would leave a large drop no room to pass.
-fn are_crowded(a: Hole, b: Hole) -> Bool { a.row == b.row and -1 <= a.column - b.column <= 1 }
+fn are_crowded(a: Hole, b: Hole) -> Bool {
+  claim result == (a == b or are_neighbors(a, b))
+
+  a.row == b.row and -1 <= a.column - b.column <= 1
+}
+
+spec fn are_neighbors(a: Hole, b: Hole) -> Bool {
+  a.row == b.row and (a.column == b.column + 1 or b.column == a.column + 1)
+}
 
 pub type Pegboard { pub readonly pegs: List<Hole> }
   claim every a in @pegs {
@@ -50,12 +58,20 @@ pub fn Pegboard.has_peg(self, hole: Hole) -> Bool { @pegs.has(hole) }
 // Pushes a peg in, and pulls out any that would crowd it.
 pub fn Pegboard.add(edit self, hole: Hole) {
   claim @has_peg(hole)
+  claim every other: Hole {
+    other == hole or @pegs.has(other) == ((old @pegs).has(other) and not are_neighbors(other, hole))
+  }
 
   @pegs.retain(peg => not are_crowded(peg, hole))
   @pegs.push(hole)
 }
 
 pub fn Pegboard.toggle(edit self, hole: Hole) {
+  claim @pegs.has(hole) != (old @pegs).has(hole)
+  claim every other: Hole {
+    other == hole or are_neighbors(other, hole) or @pegs.has(other) == (old @pegs).has(other)
+  }
+
   if @has_peg(hole) { @pegs.retain(peg => peg != hole) } else { @add(hole) }
 }
 
