@@ -1,6 +1,8 @@
+import codec
+import sha256
 import test_tabs { css, open_blank_tab, open_tab, wait }
 
-import ./playing { QuietSpeaker, pour }
+import ./playing { QuietSpeaker, lemon, pour, soda }
 import ./speaker { Speaker }
 
 fn day(text: Str) -> Date { Date.parse(text) else panic("that isn't a date") }
@@ -18,6 +20,56 @@ test "no board is served twice in a year" {
   expect Set.of(year.map(date => puzzle_for(date).board.pegs)).size == 365
 }
 
+// The pegs, with a line for each row, and then the colors to make.
+fn picture_of(puzzle: Puzzle) -> List<Text> {
+  rows = List.filled_by(5, row => {
+    List
+      .filled_by(11, column => if puzzle.board.has_peg(Hole { row, column }) { "o" } else { "." })
+      .join("")
+  })
+
+  rows + [puzzle.pattern.map(shade => shade.name).join(" ")]
+}
+
+// Stars are saved under a special's date, so a date has to keep its puzzle in every new version. If
+// this test or the next fails, mend the code, or else have the change begin on a date to come.
+test "a date keeps its special" {
+  puzzle = puzzle_for(day("2027-03-01"))
+  expect puzzle.solution == [lemon(6, 19), soda(11, 28), soda(12, 56)]
+  expect picture_of(puzzle) == [
+    ".o..o.o..o.",
+    "...........",
+    "..o..o..o..",
+    "o.o.....o.o",
+    "...o...o...",
+    "purple magenta blue green blue green green",
+  ]
+}
+
+fn fingerprint_of_year(year: Int) -> Text {
+  var menu = ""
+  for date in day("{year}-01-01").through(day("{year}-12-31")) {
+    puzzle = puzzle_for(date)
+    drops = puzzle.solution.map(drop => "{drop.liquid.name} {drop.units} {drop.mark}")
+    menu.add("{date} {picture_of(puzzle).join(" ")} {drops.join(" ")}\n")
+  }
+
+  codec.hex(sha256.sha256(menu)[..8])
+}
+
+test fingerprint_of_year {
+  2027 => "a8571bc9c0996370"
+  2028 => "53d6e7430dc6d0ac"
+  2029 => "c6810f8dd33540f2"
+  2030 => "1932f2763708a189"
+  2031 => "104fd96723954af6"
+  2032 => "db5350438238f777"
+  2033 => "5fda905ec10a7425"
+  2034 => "37603962220d1c3c"
+  2035 => "3205990729fa9790"
+  2036 => "1e832c2142d0221a"
+}
+
 // A test's clock starts on 2027-03-01, just after 09:00 UTC.
 test "the special goes by the date where the player is" with test_tabs, Speaker = QuietSpeaker {} {
   tab = open_blank_tab()
@@ -31,8 +83,10 @@ test "the special can be won, stays put at midnight, and is new the next day"
   tab = open_tab("/")
   tab.click("Today's special")
   expect tab.is_visible("March 1") and tab.count(css(".recipe-card .stars")) == 0
+  expect tab.texts(css(".order b")).join(" ") == "purple magenta blue green blue green green"
   pour(tab, puzzle_for(day("2027-03-01")).solution)
   expect tab.is_visible("Chef's kiss!")
+  expect tab.stored(:local, "pink-purple-green.progress") == `{"best":{"Special of 2027-03-01":3}}`
   tab.reload()
   expect tab.count(css(".recipe-card .earned")) == 3
 
