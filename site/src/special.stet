@@ -1,4 +1,5 @@
-// Today's special is a puzzle that's made up from the date, so everyone gets the same one.
+// Today's special is a puzzle that's made up from the date, so everyone gets the same one. Of a
+// generator's methods it uses `below` and `float`, since Stet promises that those won't change.
 import random { Rng }
 import time { Date }
 
@@ -12,7 +13,7 @@ pub fn puzzle_for(date: Date) -> Puzzle {
   var rng = random.new(date.day_number())
   loop {
     board = mirrored_board(edit rng)
-    third = if rng.chance(0.5) { Liquid.lemon } else { Liquid.soda }
+    third = if rng.float() < 0.5 { Liquid.lemon } else { Liquid.soda }
     drops = [Liquid.lemon, :soda, third].map(liquid => large_drop(edit rng, liquid))
     if Puzzle.of(board, drops) is some(puzzle) and is_worth_serving(puzzle) { return puzzle }
   }
@@ -21,7 +22,7 @@ pub fn puzzle_for(date: Date) -> Puzzle {
 fn mirrored_board(edit rng: Rng) -> Pegboard {
   var board = Pegboard()
   for hole in pegboard.all_holes() {
-    if hole.column <= column_count / 2 and rng.chance(0.3) {
+    if hole.column <= column_count / 2 and rng.float() < 0.3 {
       board.add(hole)
       board.add(Hole { ..hole, column: column_count - 1 - hole.column })
     }
@@ -31,8 +32,10 @@ fn mirrored_board(edit rng: Rng) -> Pegboard {
 }
 
 fn large_drop(edit rng: Rng, liquid: Liquid) -> Drop {
-  Drop { liquid, units: rng.between(6, splitting.max_units), mark: rng.between(10, 60) }
+  Drop { liquid, units: between(edit rng, 6, splitting.max_units), mark: between(edit rng, 10, 60) }
 }
+
+fn between(edit rng: Rng, low: Int, high: Int) -> Int { low + rng.below(high - low + 1) }
 
 // A good puzzle is colorful, and has no drop that just falls into one cup.
 fn is_worth_serving(puzzle: Puzzle) -> Bool {
