@@ -4,17 +4,29 @@ import random { Rng }
 import time { Date }
 
 import ./chemistry { Liquid }
+import ./falling { cup_count }
 import ./pegboard { Hole, Pegboard, column_count }
 import ./pouring { Drop }
 import ./puzzles { Puzzle }
 import ./splitting
 
 pub fn puzzle_for(date: Date) -> Puzzle {
+  // It's colorful: it asks for at least four colors, and leaves at most one cup purple.
+  claim Set.of(result.pattern).size >= 4
+  claim result.pattern.count(shade => shade == :purple) <= 1
+
+  // It's made with three drops and both liquids, and no drop just falls into one cup.
+  claim result.solution.size == 3
+  claim result.solution[0].liquid != result.solution[1].liquid
+  claim every drop in result.solution {
+    every place in 0..cup_count { drop.course(result.board).units_into(place) < drop.units }
+  }
+
   var rng = random.new(date.day_number())
   loop {
     board = mirrored_board(edit rng)
     third = if rng.float() < 0.5 { Liquid.lemon } else { Liquid.soda }
-    drops = [Liquid.lemon, :soda, third].map(liquid => large_drop(edit rng, liquid))
+    drops = [large_drop(edit rng, :lemon), large_drop(edit rng, :soda), large_drop(edit rng, third)]
     if Puzzle.of(board, drops) is some(puzzle) and is_worth_serving(puzzle) { return puzzle }
   }
 }
@@ -45,5 +57,14 @@ fn is_worth_serving(puzzle: Puzzle) -> Bool {
 }
 
 fn cups_reached(board: Pegboard, drop: Drop) -> Size {
-  pouring.cups_after(board, [drop]).count(cup => cup.balance() != 0)
+  claim if result > 1 {
+    every place in 0..cup_count { drop.course(board).units_into(place) < drop.units }
+  }
+
+  cups = pouring.cups_after(board, [drop])
+  prove every place in 0..cup_count {
+    cups[place].lemon + cups[place].soda == drop.course(board).units_into(place)
+  }
+
+  cups.count(cup => cup.balance() != 0)
 }
