@@ -169,14 +169,21 @@ pub proof fn nothing_is_spilled(course: Course) {
   claim range_list(0, cup_count).sum(place => course.units_into(place)) == course.piece.units
 
   match course.fate {
-    :lands(_) => {}
-    :rolls_off(_, onward) => nothing_is_spilled(onward)
+    :lands(landing) => {
+      prove every place in 0..cup_count {
+        course.units_into(place) == if place == landing { course.piece.units } else { 0 }
+      }
+    }
+    :rolls_off(_, onward) => {
+      nothing_is_spilled(onward)
+      prove every place in 0..cup_count { course.units_into(place) == onward.units_into(place) }
+    }
     :splits(_, larger, smaller) => {
       nothing_is_spilled(larger)
       nothing_is_spilled(smaller)
-      prove every place in 0..cup_count {
-        course.units_into(place) == larger.units_into(place) + smaller.units_into(place)
-      }
+      prove range_list(0, cup_count).sum(place => course.units_into(place))
+        == range_list(0, cup_count)
+          .sum(place => larger.units_into(place) + smaller.units_into(place))
     }
   }
 }
