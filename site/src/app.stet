@@ -6,6 +6,7 @@ import time
 
 import ./designs { Design }
 import ./game { Game }
+import ./progress { Progress }
 import ./puzzles { Puzzle }
 import ./recipes { Recipe, book }
 import ./saved
@@ -16,6 +17,13 @@ import ./workshop { Workshop }
 with Speaker = WebAudio {}
 
 const config = site.Config { base: "./" }
+
+// These cover every handler and task, including any that's added later. Only three functions write
+// to the browser's storage. Stars are recorded only by the one that takes a Win, and only in a
+// game.
+claim never uses Storage.set except [saved.record_win, saved.toggle_sound, saved.keep_draft]
+claim never uses Progress.record except [saved.record_win]
+claim never uses saved.record_win except [Game]
 
 view Page() {
   // This is fixed when the page opens, or a win would snatch the board away.

@@ -37,10 +37,11 @@ test "leaving while a drop falls doesn't carry it to the next board" {
   expect tab.texts(css("h2")) == ["Half and half"] and balances(tab) == "0 0 0 0 0 0 0"
 }
 
-test "a friend's link opens their puzzle" {
+test "a friend's link opens their puzzle, and winning it saves nothing" {
   tab = open_tab("/?puzzle=0000000000100000000001010a1e")
   expect tab.texts(css(".order b")).join(" ") == "purple purple green green purple purple purple"
   pour(tab, [soda(8, 30)])
+  expect tab.is_visible("Chef's kiss!") and tab.stored_keys(:local).is_empty()
   tab.click("Try the recipes")
   expect tab.texts(css("h2")) == ["Half and half"]
 }

@@ -6,7 +6,7 @@ import ./frame { Frame }
 import ./hints { Hints }
 import ./kitchen { workbench }
 import ./order { Order }
-import ./puzzles { Puzzle }
+import ./puzzles { Puzzle, Win }
 import ./recipes { Recipe }
 import ./saved
 import ./sounds
@@ -21,20 +21,20 @@ pub view Game(series: Str, recipe: Recipe, saved_as: Text?, children: view()) {
 
   live puzzle = recipe.puzzle
   live bench = workbench(@puzzle.board, @puzzle.fresh_pours(), @puzzle.pattern)
-  live stars = if @bench.is_falling {
+  live win = if @bench.is_falling {
     none
   } else {
-    @puzzle.stars_for(@bench.pours.drops, @hints_shown > 0)
+    Win.of(@puzzle, @bench.pours.drops, @hints_shown > 0)
   }
 
   live best = saved_as.map(name => saved.results.stars_of(name)) else 0
 
   task celebrate {
-    restart on @stars
+    restart on @win
 
-    if @stars is some(stars) {
-      if saved_as is some(name) { saved.record_win(name, stars) }
-      sounds.play_win(stars)
+    if @win is some(win) {
+      if saved_as is some(name) { saved.record_win(name, win) }
+      sounds.play_win(win.stars)
     }
   }
 
@@ -54,10 +54,10 @@ pub view Game(series: Str, recipe: Recipe, saved_as: Text?, children: view()) {
       <Order pattern={@puzzle.pattern} cups={@bench.cups}/>
     </div>
     <section class="controls panel">
-      if @stars is some(stars) {
+      if @win is some(win) {
         <Victory
-          stars={stars}
-          drops_used={@bench.pours.drops.size}
+          stars={win.stars}
+          drops_used={win.drops.size}
           par={@puzzle.par()}
           on.replay={replay()}
         >

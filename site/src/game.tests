@@ -59,6 +59,7 @@ test "every recipe can be won on the page with its own drops, and leads to the n
   expect tab.count(css(".peg")) == recipe.puzzle.board.pegs.size
   pour(tab, recipe.puzzle.solution)
   expect colors(tab) == tab.texts(css(".order b")).join(" ") and tab.is_visible("Chef's kiss!")
+  expect tab.stored(:local, "pink-purple-green.progress") == `{"best":{"` + recipe.title + `":3}}`
 
   tab.click(css(".victory a"))
   expect tab.texts(css("h2")) == [recipes.book.get(index + 1)?.title else "Today's special"]

@@ -1,22 +1,33 @@
 // The best result for each puzzle, which the browser keeps from one visit to the next.
 import json { Json }
 
-import ./puzzles { Stars }
+import ./puzzles { Stars, Win }
 import ./recipes { book }
 
 // A recipe in the book is kept under its title, and a special under a name that has its date.
-pub data Progress { best: Map<Text, Stars> = Map() }
+pub type Progress { best: Map<Text, Stars> = Map() }
+  // No method ever takes a star away.
+  claim every method {
+    every title, stars in old @best { @best.get(title) is some(now) and now >= stars }
+  }
+
 pub Progress is Json
 
-// This is 0 for a recipe that hasn't been made yet.
-pub fn Progress.stars_of(self, title: Str) -> Int { @best.get(title) else 0 }
+pub fn Progress.new() -> Progress { Progress {} }
 
-pub fn Progress.record(edit self, title: Str, stars: Stars) {
+// This is 0 for a recipe that hasn't been made yet.
+pub fn Progress.stars_of(self, title: Str) -> Int {
+  claim if @best.get(title) is some(stars) { result == stars } else { result == 0 }
+
+  @best.get(title) else 0
+}
+
+pub fn Progress.record(edit self, title: Str, win: Win) {
   // A worse result never replaces a better one, and nothing else is touched.
-  claim @stars_of(title) == max(old @stars_of(title), stars)
+  claim @stars_of(title) == max(old @stars_of(title), win.stars)
   claim every other: Text { other == title or @best.get(other) == (old @best).get(other) }
 
-  if stars > @stars_of(title) { @best[title] = stars }
+  if win.stars > @stars_of(title) { @best[title] = win.stars }
 }
 
 pub fn Progress.stars_in_book(self) -> Int { book.sum(recipe => @stars_of(recipe.title)) }

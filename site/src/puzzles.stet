@@ -83,6 +83,29 @@ pub fn Puzzle.stars_for(self, drops: [Drop], was_hinted: Bool) -> Stars? {
   3 - (if drops.size > @par() { 1 } else { 0 }) - (if was_hinted { 1 } else { 0 })
 }
 
+// Drops that made a puzzle's colors, and their stars. Saving takes one of these, and only this file
+// can make one, so stars can't be saved for anything else.
+pub type Win {
+  pub readonly puzzle: Puzzle,
+  pub readonly drops: List<Drop>,
+  pub readonly was_hinted: Bool,
+  pub readonly stars: Stars,
+}
+  claim @drops.size <= @puzzle.solution.size + 1
+  claim @puzzle.stars_for(@drops, @was_hinted) == @stars
+
+pub fn Win.of(puzzle: Puzzle, drops: [Drop], was_hinted: Bool) -> Win? {
+  claim (result is not none)
+    == (drops.size <= puzzle.solution.size + 1
+      and shows(cups_after(puzzle.board, drops), puzzle.pattern))
+  claim if result is some(win) {
+    win.puzzle == puzzle and win.drops == drops and win.was_hinted == was_hinted
+  }
+
+  if drops.size > puzzle.fresh_pours().allowed { return none }
+  Win { puzzle, drops, was_hinted, stars: try puzzle.stars_for(drops, was_hinted) }
+}
+
 pub proof fn every_puzzle_can_be_won(puzzle: Puzzle) {
   claim puzzle.solution.size <= puzzle.fresh_pours().allowed
   claim if puzzle.stars_for(puzzle.solution, false) returns stars { stars == 3 }

@@ -26,3 +26,9 @@ test "any drops that make the colors win, and the spare drop and hints each cost
   expect puzzle.stars_for([half], false) is none
   expect puzzle.stars_for([lemon, dab], false) is none
 }
+
+test "the right colors aren't a win if they took more than the spare drop" {
+  puzzle = on_bare_board([lemon]) else panic("the drop turns a cup pink")
+  expect Win.of(puzzle, [lemon, lemon], false)?.stars == 2
+  expect Win.of(puzzle, [lemon, lemon, lemon], false) is none
+}

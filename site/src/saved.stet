@@ -4,9 +4,9 @@ import storage
 import ./designs { Design }
 import ./layouts
 import ./progress { Progress }
-import ./puzzles { Stars }
+import ./puzzles { Win }
 
-live progress_slot = storage.slot("pink-purple-green.progress", Progress {})
+live progress_slot = storage.slot("pink-purple-green.progress", Progress())
 live mute_slot = storage.slot("pink-purple-green.muted", false)
 live draft_slot = storage.slot("pink-purple-green.draft", "")
 
@@ -16,7 +16,7 @@ pub live is_muted = @mute_slot.value
 pub live draft = Design.from_code(@draft_slot.value)
   else Design { board: layouts.pyramid, drops: [] }
 
-pub fn record_win(title: Str, stars: Stars) { @progress_slot.change(it => it.record(title, stars)) }
+pub fn record_win(title: Str, win: Win) { @progress_slot.change(it => it.record(title, win)) }
 
 pub fn toggle_sound() { @mute_slot.set(not @is_muted) }
 
