@@ -1,0 +1,117 @@
+import test_tabs { BrowserTab, css, open_blank_tab, open_tab, wait }
+
+import ./playing { QuietSpeaker, balances, lemon, load, pour, soda }
+import ./speaker { Speaker }
+
+with test_tabs, Speaker = QuietSpeaker {}
+
+const progress_key = "pink-purple-green.progress"
+const not_saved = "Your changes couldn't be saved on this device."
+
+fn open_with(key: Str, text: Str, address: Str = "/") -> BrowserTab {
+  tab = open_blank_tab()
+  tab.store(:local, key, text)
+  tab.visit(address)
+  tab
+}
+
+fn book_total(tab: BrowserTab) -> Text {
+  tab.click("Recipes")
+  total = tab.texts(css(".total")).join("")
+  tab.click("Close")
+  total
+}
+
+test "stars from an earlier visit are read, and a special's don't count toward the book" {
+  tab = open_with(
+    progress_key,
+    `{"best":{"Half and half":1,"Gingham":3,"Special of 2027-02-28":2}}`,
+  )
+  expect tab.texts(css("h2")) == ["Just a shaving"] and book_total(tab) == "4 of 54 stars"
+}
+
+test "with stars that can't be read, the book starts afresh, and a win sets the old text aside" {
+  damaged = each("", "soup", "null", "[3]", `{"best":[3]}`, `{"best":{"Fountain":3,"Ging`)
+  tab = open_with(progress_key, damaged)
+  expect book_total(tab) == "0 of 54 stars" and tab.stored(:local, progress_key) == damaged
+
+  pour(tab, [lemon(8, 30)])
+  expect tab.stored(:local, progress_key) == `{"best":{"Half and half":3}}`
+  expect tab.stored(:local, "{progress_key}.unread") == damaged
+  tab.reload()
+  expect book_total(tab) == "3 of 54 stars"
+}
+
+test "a damaged draft gives way to a fresh board" {
+  tab = open_with("pink-purple-green.draft", each("soup", "7", `"00ff"`), address: "/?make")
+  expect tab.count(css(".peg")) == 10 and balances(tab) == "0 0 0 0 0 0 0"
+  pour(tab, [lemon(3, 5)])
+  tab.reload()
+  expect balances(tab) == "+3 0 0 0 0 0 0"
+}
+
+test "a damaged choice of sound leaves the sound on, and it can still be turned off" {
+  tab = open_with("pink-purple-green.muted", "soup")
+  tab.click("Turn the sound off")
+  tab.reload()
+  expect tab.is_visible("Turn the sound on")
+}
+
+test "with full storage, a win counts for this visit, the player is told, and no stars are lost" {
+  tab = open_with(progress_key, `{"best":{"Fountain":2}}`)
+  tab.set_storage_full(true)
+  pour(tab, [lemon(8, 30)])
+  expect tab.is_visible("Chef's kiss!") and tab.is_visible(not_saved)
+  expect book_total(tab) == "5 of 54 stars"
+  tab.reload()
+  expect book_total(tab) == "2 of 54 stars"
+}
+
+test "a win that didn't fit is saved with the next one, once there's room" {
+  tab = open_tab("/")
+  tab.set_storage_full(true)
+  pour(tab, [lemon(8, 30)])
+  expect tab.is_visible(not_saved) and tab.stored(:local, progress_key) is none
+
+  tab.set_storage_full(false)
+  tab.click("Next recipe")
+  pour(tab, [soda(9, 37)])
+  expect not tab.is_visible(not_saved)
+  expect tab.stored(:local, progress_key) == `{"best":{"Half and half":3,"Just a shaving":3}}`
+}
+
+test "with full storage, a draft can still be tried and come back to" {
+  tab = open_tab("/")
+  tab.set_storage_full(true)
+  tab.click("Make your own")
+  pour(tab, [lemon(3, 5)])
+  expect tab.is_visible(not_saved)
+  tab.click("Try it")
+  tab.back()
+  expect balances(tab) == "+3 0 0 0 0 0 0"
+}
+
+test "a win keeps what another tab saved, even if this one never heard of it" {
+  tab = open_tab("/")
+  tab.store(:local, progress_key, `{"best":{"Half and half":3,"Fountain":2}}`, is_heard: false)
+  pour(tab, [lemon(4, 25), lemon(4, 35)])
+  expect tab.count(css(".victory .earned")) == 2
+  expect tab.stored(:local, progress_key) == `{"best":{"Half and half":3,"Fountain":2}}`
+}
+
+test "two tabs whose drops land together both keep their stars" {
+  tabs = [open_tab("/?recipe=1"), open_tab("/?recipe=2")]
+  load(tabs[0], lemon(8, 30))
+  load(tabs[1], soda(9, 37))
+  for tab in tabs { tab.click("Drop") }
+  wait(3s)
+  for tab in tabs { expect book_total(tab) == "6 of 54 stars" }
+}
+
+test "the sound button and the workshop leave the stars alone" {
+  stars = `{"best":{"Fountain":2}}`
+  tab = open_with(progress_key, stars, address: "/?make")
+  tab.click("Turn the sound off")
+  pour(tab, [lemon(3, 5)])
+  expect tab.stored_keys(:local).size == 3 and tab.stored(:local, progress_key) == stars
+}
