@@ -15,6 +15,23 @@ pub Progress is Json
 
 pub fn Progress.new() -> Progress { Progress {} }
 
+// Reads what the browser kept. A result that makes no sense is left out, so that it doesn't cost
+// the others their stars. This is none if the text has no results to be found.
+pub fn Progress.from_saved(text: Str) -> Progress? {
+  if json.try_decode<Progress>(text) is some(whole) { return whole }
+
+  doc = json.parse(text) catch _ { return none }
+  results = doc.at("best").entries() catch _ { return none }
+  var best = Map<Text, Stars>()
+  for entry in results {
+    if entry.value.as_int() is some(number) and Stars.of(number) is some(stars) {
+      best[entry.name] = stars
+    }
+  }
+
+  Progress { best }
+}
+
 // This is 0 for a recipe that hasn't been made yet.
 pub fn Progress.stars_of(self, title: Str) -> Int {
   claim if @best.get(title) is some(stars) { result == stars } else { result == 0 }

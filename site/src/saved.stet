@@ -6,7 +6,9 @@ import ./layouts
 import ./progress { Progress }
 import ./puzzles { Win }
 
-live progress_slot = storage.slot("pink-purple-green.progress", Progress())
+live progress_slot =
+  storage.slot("pink-purple-green.progress", Progress(), from_text: Progress.from_saved)
+
 live mute_slot = storage.slot("pink-purple-green.muted", false)
 live draft_slot = storage.slot("pink-purple-green.draft", "")
 

@@ -42,6 +42,18 @@ test "with stars that can't be read, the book starts afresh, and a win sets the 
   expect book_total(tab) == "3 of 54 stars"
 }
 
+test "one damaged result doesn't cost the other recipes their stars" {
+  bad = each("0", "4", "-1", "2.5", `"three"`, "null")
+  damaged = `{"best":{"Fountain":2,"Gingham":` + bad + `,"Watermelon":3}}`
+  tab = open_with(progress_key, damaged)
+  expect book_total(tab) == "5 of 54 stars"
+
+  pour(tab, [lemon(8, 30)])
+  expect tab.stored(:local, progress_key)
+    == `{"best":{"Fountain":2,"Watermelon":3,"Half and half":3}}`
+  expect tab.stored(:local, "{progress_key}.replaced") == damaged
+}
+
 test "a damaged draft gives way to a fresh board" {
   tab = open_with("pink-purple-green.draft", each("soup", "7", `"00ff"`), address: "/?make")
   expect tab.count(css(".peg")) == 10 and balances(tab) == "0 0 0 0 0 0 0"
