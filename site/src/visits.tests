@@ -1,0 +1,115 @@
+// Plays generated visits to the first recipe, on the page and in a plain model of README.md's
+// rules. Every drop here hits the peg squarely, so the two middle cups share one balance.
+import test_tabs { BrowserTab, css, open_tab, wait }
+
+import ./playing { QuietSpeaker, balances, lemon, load, soda }
+import ./speaker { Speaker }
+
+with test_tabs, Speaker = QuietSpeaker {}
+
+// Each column says what a drop adds to each of the middle cups.
+table Squeeze | adds: Int {
+  enough      | 4
+  half        | 2
+  back        | -2
+}
+
+// `pour` waits for its drop to land, and `let_go` doesn't.
+type Step = pour(Squeeze) | let_go(Squeeze) | land | undo | start_over | hint | play_again | reload
+type Steps = List<Step> where it.size <= 12
+
+data Model {
+  poured: List<Int> = [],
+  is_falling: Bool = false,
+  was_hinted: Bool = false,
+  best: Int = 0,
+}
+
+fn Model.stars(self) -> Int {
+  if @is_falling or @poured.sum() < 4 { return 0 }
+  4 - @poured.size - (if @was_hinted { 1 } else { 0 })
+}
+
+fn take_step(tab: BrowserTab, edit model: Model, step: Step) {
+  is_won = model.stars() > 0
+  match step {
+    :pour(squeeze) => {
+      take_step(tab, edit model, :let_go(squeeze))
+      take_step(tab, edit model, :land)
+    }
+    :let_go(squeeze) => {
+      units = squeeze.adds.abs() * 2
+      if not is_won {
+        load(tab, if squeeze.adds > 0 { lemon(units, 30) } else { soda(units, 30) })
+      }
+
+      tab.press("d")
+      if not is_won and not model.is_falling and model.poured.size < 2 {
+        model.poured.push(squeeze.adds)
+        model.is_falling = true
+      }
+    }
+    :land => {
+      wait(3s)
+      model.is_falling = false
+    }
+    :undo => {
+      tab.press("z")
+      _ = model.poured.pop()
+      model.is_falling = false
+    }
+    :start_over => {
+      tab.press("r")
+      model = Model { best: model.best, was_hinted: model.was_hinted }
+    }
+    :hint => if not is_won and not model.was_hinted {
+      tab.click("Hint (costs a star)")
+      model.was_hinted = true
+    }
+    :play_again => if is_won {
+      tab.click("Play again")
+      model = Model { best: model.best }
+    }
+    :reload => {
+      tab.reload()
+      model = Model { best: model.best }
+    }
+  }
+
+  model.best = max(model.best, model.stars())
+}
+
+fn expect_page_follows_model(steps: [Step]) {
+  tab = open_tab("/?recipe=1")
+  tab.set_frame_rate(2)
+  var model = Model {}
+  for step in steps {
+    take_step(tab, edit model, step)
+
+    landed = model.poured[..model.poured.size - (if model.is_falling { 1 } else { 0 })].sum()
+    middle = if landed > 0 { "+{landed}" } else if landed < 0 { "−{-landed}" } else { "0" }
+    expect balances(tab) == "0 0 {middle} {middle} 0 0 0"
+    expect tab.count(css(".victory .earned")) == model.stars()
+    expect tab.count(css(".recipe-card .earned")) == model.best
+
+    saved = tab.stored(:local, "pink-purple-green.progress")
+    expect saved
+      == if model.best > 0 { "\{\"best\":\{\"Half and half\":{model.best}\}\}" } else { none }
+  }
+}
+
+test "whatever is pressed, the cups and the saved stars are as a plain model says" (steps: Steps) {
+  set_time_limit(120s)
+  expect_page_follows_model(steps)
+}
+
+test "a winning drop that's stopped in midair saves nothing" {
+  expect_page_follows_model([:let_go(:enough), each(Step.undo, :start_over, :reload), :land])
+}
+
+test "the saved stars climb from one to three, and never come back down" {
+  expect_page_follows_model([
+    :pour(:half), :let_go(:half), :hint, :land, :undo, :undo, :pour(:enough), :play_again,
+    :pour(:enough), :reload, :pour(:half), :pour(:half),
+  ])
+}
