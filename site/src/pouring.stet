@@ -2,7 +2,7 @@
 import ./chemistry { Cup, Liquid }
 import ./falling { Course, Piece, Place, cup_count }
 import ./pegboard { Pegboard }
-import ./splitting { Units }
+import ./splitting { Units, max_units }
 
 // The dropper stops at the marks on a ruler. At the first and last, the largest drop just fits.
 pub const mark_spacing = 10
@@ -53,6 +53,10 @@ pub fn cups_after(board: Pegboard, drops: [Drop]) -> Cups {
   var cups = [Cup {}; cup_count]
   for at, drop in drops {
     invariant are_filled_by(cups, board, drops[..at])
+    invariant every place in 0..cup_count {
+      cups[place].lemon <= at * max_units and cups[place].soda <= at * max_units
+    }
+
     invariant cups.sum(cup => cup.lemon) == units_poured(drops[..at], :lemon)
     invariant cups.sum(cup => cup.soda) == units_poured(drops[..at], :soda)
 

@@ -26,6 +26,8 @@ pub fn Puzzle.of(board: Pegboard, solution: [Drop]) -> Puzzle? {
     == (1 <= solution.size <= max_par
       and cups_after(board, solution).any(cup => cup.lemon != cup.soda))
   claim if result is some(puzzle) { puzzle.board == board and puzzle.solution == solution }
+  claim never panics except ["deep recursion"]
+  claim terminates
 
   if not (1 <= solution.size <= max_par) { return none }
   pattern = pattern_of(cups_after(board, solution))
@@ -101,6 +103,9 @@ pub fn Win.of(puzzle: Puzzle, drops: [Drop], was_hinted: Bool) -> Win? {
   claim if result is some(win) {
     win.puzzle == puzzle and win.drops == drops and win.was_hinted == was_hinted
   }
+
+  claim never panics except ["deep recursion"]
+  claim terminates
 
   if drops.size > puzzle.fresh_pours().allowed { return none }
   Win { puzzle, drops, was_hinted, stars: try puzzle.stars_for(drops, was_hinted) }
