@@ -1,4 +1,5 @@
 import ./chemistry { Cup, Liquid, Shade }
+import ./designs { Design }
 import ./pouring { Cups, cups_after, first_mark, last_mark }
 import ./puzzles { Pattern }
 
@@ -31,6 +32,31 @@ test "the recipes ask for the patterns that they're named after" {
     "Sweetheart: Pm.G.mP",
     "Gingham: mbmbmbm",
     "Candy stripe: PGPGPGP",
+  ]
+}
+
+// Stars are saved under a recipe's title, so a recipe that gets other pegs or another par needs a
+// new title too. These are the codes that links would have, which have to stay the same as well.
+test "each recipe keeps its pegs and its drops" {
+  expect book.map(it => Design { board: it.puzzle.board, drops: it.puzzle.solution }.code()) == [
+    "0000000000100000000001000a1e",
+    "0000000000400000000001010925",
+    "0000002000000050000001000720",
+    "0002000400080010002001000811",
+    "0000010400000000000002000814010832",
+    "00000555000002aa000002000a1a010a2a",
+    "0020005000a80154000001000c22",
+    "055502aa055502aa05550201030d01062f",
+    "0401020201040088005002000a10010a36",
+    "0088005000200050008802000321010623",
+    "0020005000880104020202000a1a010a2a",
+    "0020005000880050002002000a1c010a1a",
+    "0555028a005000a8015403000c2201090a010938",
+    "0104028a05550000000003000421010c0c010c39",
+    "0088000002220104005003000c18010335010c12",
+    "0104028a02220104005003010c22000a10000a35",
+    "055502aa055502aa05550300010300082b010927",
+    "00000555000002aa000004010a1a000a0c010b29000c38",
   ]
 }
 
