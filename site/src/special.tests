@@ -15,6 +15,12 @@ test "any date has a special of three drops, on a board that's the same on both 
   expect puzzle.board.pegs.all(peg => puzzle.board.has_peg(Hole { ..peg, column: 10 - peg.column }))
 }
 
+// No claim says that the search ends, and a date on which it didn't would hang the page.
+test "a special is found for every day of this century" {
+  set_time_limit(120s)
+  for date in day("2000-01-01").through(day("2099-12-31")) { expect puzzle_for(date).par() == 3 }
+}
+
 test "no board is served twice in a year" {
   year = day("2027-01-01").through(day("2027-12-31"))
   expect Set.of(year.map(date => puzzle_for(date).board.pegs)).size == 365
