@@ -17,12 +17,15 @@ pieces will go, and the color that each cup will turn. On a keyboard, the arrows
 drop, L and S pick the liquid, D drops, Z undoes and R starts over.
 
 - **Recipes** is a book of 18 puzzles, which can be played in any order.
-- **Today's special** is a new puzzle each day, by your own calendar.
+- **Today's special** is a new puzzle each day, by your own calendar. A date keeps its puzzle in
+  every version, since its stars are saved under that date.
 - **Make your own** lets you move the pegs, pour freely, and send the result to a friend as a link.
   The link holds your drops, so a determined friend could read the answer out of it.
 
 Your browser keeps your best stars, your own board and whether the sound is on. It doesn't keep a
-half-finished attempt, or the stars for a friend's puzzle.
+half-finished attempt, or the stars for a friend's puzzle. If its storage is full, the page says so,
+and a win counts until you leave, or is saved along with the next one that fits. If one saved result
+is damaged, the others are kept. If none can be read, the book starts afresh.
 
 ## The rules
 
@@ -45,35 +48,64 @@ half-finished attempt, or the stars for a friend's puzzle.
 
 These hold for every board and every drop. They're about the rules' code, and not about what the
 page draws. Most are proved for calls that return, which leaves out a panic, such as the one for a
-cup that holds more than 2^56 units.
+cup that holds more than 2^56 units. They take as given where each hole is and how far a drop of
+each size reaches, which are only tested.
 
 - **A split keeps the total.** At every peg, the two pieces are whole numbers of units that add up to
   the piece that hit it. A single unit never splits, and anything larger always does.
 - **The split follows the hit.** A squarer hit never shaves off less. Within the innermost twelfth of
   a drop's reach, the pieces differ by one unit at most. In the outermost quarter, the shaving is one
-  unit, or at most a sixth of the drop.
-- **Nothing is spilled.** Each piece stops at the first peg in its way, stays on the board, and lands
-  in the cup below it. After any drops, the cups hold exactly the lemon and the soda that were poured.
+  unit, or at most a sixth of the drop. The exact shares in between are only tested.
+- **No peg is skipped.** A drop starts whole at its mark, above the top row. It stops at the first
+  peg in its way, and so does every piece that comes of it, from the next row down.
+- **Each piece takes its side.** The larger piece, or a single unit, stays on its own side of the peg,
+  and the shaving goes down the other. The lighter piece is thrown further. A dead heat, on a peg or
+  between two cups, tips as the rules say. Just how far a piece is thrown is only tested.
+- **Each cup gets what falls into it.** Every piece stays on the board, and a cup holds exactly the
+  lemon and the soda of the pieces that came down over it. So nothing is spilled, and the order of
+  the drops makes no difference.
 - **Only the balance matters.** Two cups with the same balance have the same color, by the bands
   above, and adding equal amounts of both liquids changes neither balance nor color.
-- **Drops are limited.** No more can be poured than are allowed.
+- **Drops are limited.** A puzzle allows its par and one spare, and a drop is refused just when those
+  are used up. Taking a drop back removes the latest and no other, and clearing removes them all.
+  Neither changes how many are allowed.
+- **Pegs keep their distance.** No two are in neighboring holes of a row. A new peg pushes out its
+  neighbors and no others.
 - **Every puzzle can be won** within its drops, for three stars, and none starts out solved. That
-  covers the book, the special and any link. Stars are given just when all seven colors match.
-- **Recording a result** never lowers a recipe's stars, or changes another's.
-- **Reading a link's code** never panics.
+  covers the book, the special and any link.
+- **Drops win just when all seven colors match** and there are no more of them than are allowed. They
+  earn three stars, less one for the spare drop and one for any hints.
+- **Stars are recorded only for a win,** by any handler, including one that's added later. Recording
+  takes a `Win`, which holds a puzzle and drops that solve it. It never lowers a recipe's stars, or
+  changes another's. The compiler checks that only a game records one, and that nothing else writes
+  to storage but the functions that save the sound and the draft. That those two leave the stars
+  alone is only tested, and so is that a game passes the player's own drops and hints, under the
+  right name, once the last piece has landed. Stars that were written into storage by hand are
+  believed.
+- **A special is colorful.** It asks for at least four colors, and at most one purple cup. It's made
+  with three drops and both liquids, and none of those drops falls wholly into one cup. The search
+  checks the colors and the cups on every call, and tries again until they're right. That it ends is
+  only tested.
+- **Reading a link's code never panics.** Making a puzzle and judging a win always end, and never
+  panic unless the stack runs out.
 
 ## What's only tested
 
-- How far each piece is thrown, which way a dead heat goes, and that a piece is counted in the cup
-  that it landed in. The whole fall is compared with a slow model, on generated boards.
-- That the order of the drops makes no difference, and what the spare drop and hints each cost.
+- The exact shares and throws. The whole fall is compared with a slow model, on generated boards.
 - That no recipe in the book can be made in fewer drops than its par, by trying every combination.
   A special or a friend's puzzle may have a shorter answer.
-- That the search for a day's special ends, and that a link brings back the board that was sent.
+- That a puzzle stays the same under its saved stars. The tests pin every recipe, and the special of
+  every date from 2027 to 2036.
+- That a special is found for every date from 2000 to 2099, and for generated ones.
+- That a link brings back the board that was sent.
 - That the animation agrees with the rules: each unit is in the air or in a cup at every frame.
-- The page itself. Its tests win every recipe, read back the cups, the guide and the stars, and try
-  interrupted touches, double presses, Undo in midair, damaged links and narrow screens. They check
-  when sounds play, but nobody has listened to them.
+- Saving. The tests start with damaged stars, drafts and settings, fill the storage, and win in two
+  tabs together. They also play generated visits to the first recipe, and compare the cups and the
+  saved stars with a plain model after each step.
+- The rest of the page, including that Undo and Start over call the rules above. Its tests win every
+  recipe, read back the cups, the guide and the stars, and try interrupted touches, double presses,
+  Undo in midair, damaged links and narrow screens. They check when sounds play, but nobody has
+  listened to them.
 
 ## The code
 
