@@ -6,6 +6,7 @@ import ./speaker { Speaker }
 with test_tabs, Speaker = QuietSpeaker {}
 
 const progress_key = "pink-purple-green.progress"
+const draft_key = "pink-purple-green.draft"
 const not_saved = "Your changes couldn't be saved on this device."
 
 fn open_with(key: Str, text: Str, address: Str = "/") -> BrowserTab {
@@ -55,11 +56,29 @@ test "one damaged result doesn't cost the other recipes their stars" {
 }
 
 test "a damaged draft gives way to a fresh board" {
-  tab = open_with("pink-purple-green.draft", each("soup", "7", `"00ff"`), address: "/?make")
+  tab = open_with(draft_key, each("soup", "7", `"00ff"`), address: "/?make")
   expect tab.count(css(".peg")) == 10 and balances(tab) == "0 0 0 0 0 0 0"
   pour(tab, [lemon(3, 5)])
   tab.reload()
   expect balances(tab) == "+3 0 0 0 0 0 0"
+}
+
+test "a tab that never heard of another's draft shows it, and doesn't save over it" {
+  theirs = `"0000000000100000000001000a1e"`
+  tab = open_tab("/")
+  tab.store(:local, draft_key, theirs, is_heard: false)
+  tab.click("Make your own")
+  expect tab.stored(:local, draft_key) == theirs
+
+  pour(tab, [soda(1, 65)])
+  expect tab.stored(:local, draft_key) == theirs and balances(tab) == "0 0 +5 +5 0 0 0"
+}
+
+test "just looking at the workshop saves nothing, so full storage isn't complained of" {
+  tab = open_tab("/")
+  tab.set_storage_full(each(true, false))
+  tab.click("Make your own")
+  expect not tab.is_visible(not_saved) and tab.stored_keys(:local).is_empty()
 }
 
 test "a damaged choice of sound leaves the sound on, and it can still be turned off" {

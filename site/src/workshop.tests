@@ -71,3 +71,15 @@ test "pressing a peg in the picture pulls that peg out" {
   tab.click("Peg in row 4, hole 9")
   expect tab.count(css(".peg")) == 9 and tab.count(css(".peg[transform='translate(500 436)']")) == 0
 }
+
+test "a workshop that was left open doesn't erase the board that another tab made" {
+  forgotten = open_tab("/?make")
+  tab = open_tab("/?make")
+  tab.click("Move pegs")
+  tab.click("Peg in row 5, hole 1")
+  pour(tab, [lemon(8, 10)])
+
+  pour(forgotten, [soda(1, 65)])
+  tab.reload()
+  expect balances(tab) == "+4 +4 0 0 0 0 −1"
+}
