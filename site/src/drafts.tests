@@ -1,0 +1,72 @@
+// Plays generated visits to the workshop in two tabs. There's one draft, so each tab has to show
+// all that has been done to it in either.
+import test_tabs { BrowserTab, css, open_tab, wait }
+
+import ./playing { QuietSpeaker }
+import ./speaker { Speaker }
+
+with test_tabs, Speaker = QuietSpeaker {}
+
+// Holes in the bottom row, which starts empty. No two of them are neighbors.
+table Socket | label: Str              | center: Str {
+  left       | "Peg in row 5, hole 1"  | "100 512"
+  middle     | "Peg in row 5, hole 6"  | "350 512"
+  right      | "Peg in row 5, hole 11" | "600 512"
+}
+
+type FewUnits = Int where 1 <= it <= 3
+type Step = toggle(Socket) | pour(FewUnits) | undo | start_over | look_away | reload
+data Turn { is_second_tab: Bool, step: Step }
+type Turns = List<Turn> where it.size <= 10
+
+data Model { pegs: List<Socket> = [], tray: List<Text> = [] }
+
+fn take_step(tab: BrowserTab, edit model: Model, step: Step) {
+  match step {
+    :toggle(socket) => {
+      for label in ["Move pegs", socket.label, "Move pegs"] { tab.click(label) }
+      if model.pegs.has(socket) {
+        model.pegs.retain(peg => peg != socket)
+      } else {
+        model.pegs.push(socket)
+      }
+    }
+    :pour(units) => {
+      tab.type("Size", "{units}")
+      tab.press("d")
+      wait(3s)
+      if model.tray.size < 4 { model.tray.push("+{units}") }
+    }
+    :undo => {
+      tab.press("z")
+      _ = model.tray.pop()
+    }
+    :start_over => {
+      tab.press("r")
+      model.tray.clear()
+    }
+    :look_away => {
+      tab.click("Today's special")
+      tab.back()
+    }
+    :reload => tab.reload()
+  }
+}
+
+test "whatever is done to the draft in either tab, both show all of it" (turns: Turns) {
+  set_time_limit(120s)
+  tabs = [open_tab("/?make"), open_tab("/?make")]
+  for tab in tabs { tab.set_frame_rate(2) }
+
+  var model = Model {}
+  for turn in turns {
+    take_step(tabs[if turn.is_second_tab { 1 } else { 0 }], edit model, turn.step)
+    for tab in tabs {
+      expect tab.texts(css(".poured")) == model.tray
+      for socket in Socket.all {
+        is_drawn = tab.count(css(".peg[transform='translate({socket.center})']")) == 1
+        expect is_drawn == model.pegs.has(socket)
+      }
+    }
+  }
+}
