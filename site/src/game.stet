@@ -17,15 +17,12 @@ import ./victory { Victory }
 // `saved_as` is the name under which a win is remembered, if it's to be. `children` is the way on,
 // which is shown after a win.
 pub view Game(series: Str, recipe: Recipe, saved_as: Text?, children: view()) {
+  var pours = recipe.puzzle.fresh_pours()
   var hints_shown: Size = 0
 
   live puzzle = recipe.puzzle
-  live bench = workbench(@puzzle.board, @puzzle.fresh_pours(), @puzzle.pattern)
-  live win = if @bench.is_falling {
-    none
-  } else {
-    Win.of(@puzzle, @bench.pours.drops, @hints_shown > 0)
-  }
+  live bench = workbench(@puzzle.board, @pours, @puzzle.pattern, on.change: @pours = value)
+  live win = if @bench.is_falling { none } else { Win.of(@puzzle, @pours.drops, @hints_shown > 0) }
 
   live best = saved_as.map(name => saved.results.stars_of(name)) else 0
 

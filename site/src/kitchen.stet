@@ -10,16 +10,16 @@ import ./splitting { max_units }
 // The latest drop, the cups as they were before it, and how long ago it was let go.
 pub data Fall { flight: Flight, before: Cups, seconds: F64 = 0.0 }
 
-// Pouring stops once the cups show `goal`, if there is one.
-pub helper workbench(pegs: Pegboard, fresh_pours: Pours, goal: Pattern?) {
-  pub var pours = fresh_pours
-
+// The owner keeps the drops that have been poured, and is told what they should change to. Pouring
+// stops once the cups show `goal`, if there is one.
+pub helper workbench(pegs: Pegboard, poured: Pours, goal: Pattern?, on.change: Pours) {
   // The drop that hangs from the dropper. It starts where it glances off the first recipe's peg.
   pub var loaded = Drop { liquid: :lemon, units: 8, mark: 28 }
   pub var has_aimed = false
   pub var fall: Fall? = none
 
   pub live board = pegs
+  pub live pours = poured
   pub live is_falling = @fall is some(fall) and fall.seconds < fall.flight.seconds()
 
   pub live cups = match @fall {
@@ -40,20 +40,25 @@ pub helper workbench(pegs: Pegboard, fresh_pours: Pours, goal: Pattern?) {
   }
 
   pub fn pour() {
-    before = copy @cups
-    if not @can_pour or not @pours.add(@loaded) { return }
-    @fall = Fall { flight: Flight(pegs, @loaded), before }
+    var after = copy @pours
+    if not @can_pour or not after.add(@loaded) { return }
+    @fall = Fall { flight: Flight(pegs, @loaded), before: @cups }
+    on.change(after)
     animate()
   }
 
   // The drop goes back in the dropper, ready to be adjusted.
   pub fn undo() {
-    @loaded = @pours.take_back() else return
+    var after = copy @pours
+    @loaded = after.take_back() else return
+    on.change(after)
     end_fall()
   }
 
   pub fn start_over() {
-    @pours.clear()
+    var after = copy @pours
+    after.clear()
+    on.change(after)
     end_fall()
   }
 

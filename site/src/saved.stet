@@ -22,4 +22,8 @@ pub fn record_win(title: Str, win: Win) { @progress_slot.change(it => it.record(
 
 pub fn toggle_sound() { @mute_slot.set(not @is_muted) }
 
-pub fn keep_draft(design: Design) { @draft_slot.set(design.code()) }
+// If another tab has saved a draft that this one hasn't seen, that stays, and is shown instead.
+pub fn keep_draft(design: Design) {
+  seen = copy @draft_slot.value
+  @draft_slot.change(code => if code == seen { code = design.code() })
+}

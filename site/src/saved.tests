@@ -111,7 +111,7 @@ test "a win that didn't fit is saved with the next one, once there's room" {
   expect tab.stored(:local, progress_key) == `{"best":{"Half and half":3,"Just a shaving":3}}`
 }
 
-test "with full storage, a draft can still be tried and come back to" {
+test "with full storage, a draft can still be tried, and is saved by an edit once there's room" {
   tab = open_tab("/")
   tab.set_storage_full(true)
   tab.click("Make your own")
@@ -120,6 +120,11 @@ test "with full storage, a draft can still be tried and come back to" {
   tab.click("Try it")
   tab.back()
   expect balances(tab) == "+3 0 0 0 0 0 0"
+
+  tab.set_storage_full(false)
+  pour(tab, [soda(1, 65)])
+  tab.reload()
+  expect balances(tab) == "+3 0 0 0 0 0 −1"
 }
 
 test "a win keeps what another tab saved, even if this one never heard of it" {

@@ -13,6 +13,7 @@ import ./frame { Frame }
 import ./kitchen { workbench }
 import ./order { Order }
 import ./pegboard { Hole, Pegboard }
+import ./pouring { Drop }
 import ./puzzles { Puzzle }
 import ./saved
 import ./scenery
@@ -22,22 +23,20 @@ import ./tray { Tray }
 const holes = pegboard.all_holes()
 
 pub view Workshop() {
-  var board = saved.draft.board
   var is_moving_pegs = false
 
-  live bench = workbench(@board, saved.draft.pours(), none)
-  live design = Design { board: @board, drops: @bench.pours.drops }
-  live can_send = Puzzle.of(@board, @design.drops) is not none
+  // This shows the saved draft itself, since a copy would miss what's done in another tab.
+  live design = saved.draft
+  live bench = workbench(@design.board, @design.pours(), none, on.change: keep_drops(value.drops))
+  live can_send = Puzzle.of(@design.board, @design.drops) is not none
 
-  task keep_draft {
-    restart on @design
-
-    saved.keep_draft(@design)
-  }
+  fn keep_drops(drops: [Drop]) { saved.keep_draft(Design { ..@design, drops }) }
 
   fn toggle_peg(hole: Hole) {
     @bench.end_fall()
-    @board.toggle(hole)
+    var changed = copy @design
+    changed.board.toggle(hole)
+    saved.keep_draft(changed)
   }
 
   <Frame bench={@bench}>
@@ -58,7 +57,7 @@ pub view Workshop() {
       <div class="layers">
         <Picture bench={@bench}/>
         if @is_moving_pegs {
-          <HoleButtons board={@board} on.toggle={toggle_peg(value)}/>
+          <HoleButtons board={@design.board} on.toggle={toggle_peg(value)}/>
         }
       </div>
       <Order pattern={puzzles.pattern_of(@bench.cups)} cups={none}/>
