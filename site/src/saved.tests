@@ -111,6 +111,29 @@ test "a win that didn't fit is saved with the next one, once there's room" {
   expect tab.stored(:local, progress_key) == `{"best":{"Half and half":3,"Just a shaving":3}}`
 }
 
+test "a tab whose win didn't fit goes on saving after another tab has won" {
+  tab = open_tab("/")
+  tab.set_storage_full(true)
+  pour(tab, [lemon(8, 30)])
+  tab.set_storage_full(false)
+  pour(open_tab("/?recipe=3"), [lemon(7, 32)])
+
+  tab.click("Next recipe")
+  pour(tab, [soda(9, 37)])
+  expect not tab.is_visible(not_saved)
+  tab.reload()
+  expect book_total(tab) == "9 of 54 stars"
+}
+
+test "a win that didn't fit is saved on leaving, if there's room by then" {
+  tab = open_tab("/")
+  tab.set_storage_full(true)
+  pour(tab, [lemon(8, 30)])
+  tab.set_storage_full(false)
+  if each(true, false) { tab.hide() } else { tab.reload() }
+  expect tab.stored(:local, progress_key) == `{"best":{"Half and half":3}}`
+}
+
 test "with full storage, a draft can still be tried, and is saved by an edit once there's room" {
   tab = open_tab("/")
   tab.set_storage_full(true)
