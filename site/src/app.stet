@@ -18,10 +18,10 @@ with Speaker = WebAudio {}
 
 const config = site.Config { base: "./" }
 
-// These cover every handler and task, including any that's added later. Only three functions write
+// These cover every handler and task, including any that's added later. Only four functions write
 // to the browser's storage. Stars are recorded only by the one that takes a Win, and only in a
 // game.
-claim never uses Storage.set except [saved.record_win, saved.toggle_sound, saved.keep_draft]
+claim never uses Storage.set except [saved.record_win, saved.save_again, saved.toggle_sound, saved.keep_draft]
 claim never uses Progress.record except [saved.record_win]
 claim never uses saved.record_win except [Game]
 

@@ -47,6 +47,15 @@ pub fn Progress.record(edit self, title: Str, win: Win) {
   if win.stars > @stars_of(title) { @best[title] = win.stars }
 }
 
+// Takes the better of the two results for each puzzle.
+pub fn Progress.merge(edit self, other: Progress) {
+  claim every title: Text { @stars_of(title) == max(old @stars_of(title), other.stars_of(title)) }
+
+  for title, stars in other.best {
+    if stars > @stars_of(title) { @best[title] = stars }
+  }
+}
+
 pub fn Progress.stars_in_book(self) -> Int { book.sum(recipe => @stars_of(recipe.title)) }
 
 // The position in the book of the first recipe that's still to be made.
