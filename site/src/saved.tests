@@ -55,6 +55,12 @@ test "one damaged result doesn't cost the other recipes their stars" {
   expect tab.stored(:local, "{progress_key}.replaced") == damaged
 }
 
+test "a name that's saved twice keeps its better result, and costs the others nothing" {
+  twice = each(`"Gingham":1,"Gingham":3`, `"Gingham":3,"Gingham":1`, `"Gingham":3,"Gingham":9`)
+  tab = open_with(progress_key, `{"best":{"Fountain":2,` + twice + `}}`)
+  expect book_total(tab) == "5 of 54 stars"
+}
+
 test "a damaged draft gives way to a fresh board" {
   tab = open_with(draft_key, each("soup", "7", `"00ff"`), address: "/?make")
   expect tab.count(css(".peg")) == 10 and balances(tab) == "0 0 0 0 0 0 0"
