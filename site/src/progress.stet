@@ -16,16 +16,18 @@ pub Progress is Json
 pub fn Progress.new() -> Progress { Progress {} }
 
 // Reads what the browser kept. A result that makes no sense is left out, so that it doesn't cost
-// the others their stars. This is none if the text has no results to be found.
+// the others their stars, and a name that's there twice keeps the better. This is none if the text
+// has no results to be found.
 pub fn Progress.from_saved(text: Str) -> Progress? {
   if json.try_decode<Progress>(text) is some(whole) { return whole }
 
-  doc = json.parse(text) catch _ { return none }
+  lenient = json.Options { allow_duplicates: true, keep_deeper_raw: true }
+  doc = json.parse_with(text, lenient) catch _ { return none }
   results = doc.at("best").entries() catch _ { return none }
   var best = Map<Text, Stars>()
   for entry in results {
     if entry.value.as_int() is some(number) and Stars.of(number) is some(stars) {
-      best[entry.name] = stars
+      best[entry.name] = max(best.get(entry.name) else stars, stars)
     }
   }
 
@@ -49,7 +51,9 @@ pub fn Progress.record(edit self, title: Str, win: Win) {
 
 // Takes the better of the two results for each puzzle.
 pub fn Progress.merge(edit self, other: Progress) {
-  claim every title: Text { @stars_of(title) == max(old @stars_of(title), other.stars_of(title)) }
+  claim every title: Text {
+    @stars_of(title) == max(old @stars_of(title), other.stars_of(title))
+  }
 
   for title, stars in other.best {
     if stars > @stars_of(title) { @best[title] = stars }
