@@ -101,3 +101,15 @@ test "the special can be won, stays put at midnight, and is new the next day"
   tab.reload()
   expect tab.is_visible("March 2") and tab.count(css(".recipe-card .stars")) == 0
 }
+
+test "in a tab that was left open overnight, Today's special leads to the new day's"
+    with test_tabs, Speaker = QuietSpeaker {} {
+  tab = open_tab("/?special")
+  pour(tab, [lemon(1, 28)])
+  wait(24h)
+  tab.click("Today's special")
+  expect tab.is_visible("March 2") and tab.count(css(".poured")) == 0
+
+  pour(tab, puzzle_for(day("2027-03-02")).solution)
+  expect tab.stored(:local, "pink-purple-green.progress") == `{"best":{"Special of 2027-03-02":3}}`
+}
