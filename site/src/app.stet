@@ -4,6 +4,7 @@ import router
 import site
 import time
 
+import ./calendar
 import ./designs { Design }
 import ./game { Game }
 import ./progress { Progress }
@@ -61,15 +62,17 @@ view BookRecipe(index: Int) {
 }
 
 view TodaysSpecial() {
-  var today = time.date(Clock.now() + 1m * Window.utc_offset_minutes())
-
+  live today = calendar.today
   live recipe = Recipe {
     title: "Today's special",
     advice: "Everyone gets the same board today, and there will be a new one tomorrow.",
     puzzle: special.puzzle_for(@today),
   }
 
+  task check_date { calendar.look_again() }
+
   <Game
+    key={@today}
     series="{time.month_names[@today.month - 1]} {@today.day}"
     recipe={@recipe}
     saved_as="Special of {@today}"

@@ -40,9 +40,9 @@ test "the special is that of the day on which it was last asked for" (steps: Ste
       :reload => tab.reload()
     }
 
-    today = 1 + hour / 24
-    if step is not :wait_ten_hours | :pour and (step != :press_link or today != shown_day) {
-      shown_day = today
+    day = 1 + hour / 24
+    if step is not :wait_ten_hours | :pour and (step != :press_link or day != shown_day) {
+      shown_day = day
       poured = 0
     }
 

@@ -2,6 +2,7 @@
 import icons { Icon }
 import router
 
+import ./calendar
 import ./contents { Contents }
 import ./help { Help }
 import ./saved
@@ -37,7 +38,10 @@ pub view Masthead() {
     </button>
     <nav>
       <button on.click={@is_book_open = true}><Icon name={icons.book_open}/>"Recipes"</button>
-      <Doorway name="special"><Icon name={icons.chef_hat}/>"Today's special"</Doorway>
+      // Yesterday's special has the same address, so following the link isn't enough to replace it.
+      <Doorway name="special" on.click={calendar.look_again()}>
+        <Icon name={icons.chef_hat}/>"Today's special"
+      </Doorway>
       <Doorway name="make"><Icon name={icons.hammer}/>"Make your own"</Doorway>
     </nav>
     if @is_book_open { <Contents on.close={@is_book_open = false}/> }
@@ -45,8 +49,8 @@ pub view Masthead() {
   </header>
 }
 
-view Doorway(name: Str, children: view()) {
-  <a class="button" href="?{name}" aria-current={if router.query(name) is not none { "page" }}>
+view Doorway(name: Str, children: view(), ...a) {
+  <a class="button" href="?{name}" aria-current={if router.query(name) is not none { "page" }} ...>
     children()
   </a>
 }
