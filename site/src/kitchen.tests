@@ -92,3 +92,13 @@ test "for someone who asks for less motion, a drop lands at once" {
   wait(200ms)
   expect balances(tab) == "0 0 +6 +2 0 0 0"
 }
+
+test "for someone who asks for less motion, a double click still pours once" {
+  tab = open_tab("/")
+  tab.set_reduced_motion(true)
+  tab.click("Drop")
+  wait(150ms)
+  tab.click("Drop")
+  wait(1s)
+  expect balances(tab) == "0 0 +6 +2 0 0 0" and tab.texts(css(".tray li")) == ["+8", "spare"]
+}
