@@ -1,4 +1,4 @@
-import test_tabs { css, open_tab, wait }
+import test_tabs { BrowserTab, css, open_tab, wait }
 
 import ./playing { QuietSpeaker, aimed_mark, balances, colors, forecast, lemon, load, pour, soda }
 import ./speaker { Speaker }
@@ -101,4 +101,32 @@ test "for someone who asks for less motion, a double click still pours once" {
   tab.click("Drop")
   wait(1s)
   expect balances(tab) == "0 0 +6 +2 0 0 0" and tab.texts(css(".tray li")) == ["+8", "spare"]
+}
+
+type Trigger = button | letter | space
+
+fn squeeze(tab: BrowserTab, trigger: Trigger) {
+  match trigger {
+    :button => tab.click("Drop")
+    :letter => tab.press("d")
+    :space => tab.press_in(css("#picture"), "space")
+  }
+}
+
+test "however a drop is poured and shown, quick presses pour one, and a later press another" {
+  set_time_limit(120s)
+  trigger = each(Trigger.button, :letter, :space)
+  tab = open_tab("/?recipe=5")
+  tab.set_frame_rate(20)
+  if each(true, false) { tab.set_reduced_motion(true) }
+
+  for _ in 0..3 {
+    squeeze(tab, trigger)
+    wait(200ms)
+  }
+
+  expect tab.count(css(".poured")) == 1
+  wait(1s)
+  squeeze(tab, trigger)
+  expect tab.count(css(".poured")) == 2
 }
