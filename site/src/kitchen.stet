@@ -7,6 +7,9 @@ import ./puzzles { Pattern }
 import ./sounds
 import ./splitting { max_units }
 
+// The longest gap between the halves of a double click. Every fall takes longer than this.
+const double_press = 500ms
+
 // The latest drop, the cups as they were before it, and how long ago it was let go.
 pub data Fall { flight: Flight, before: Cups, seconds: F64 = 0.0 }
 
@@ -41,7 +44,7 @@ pub helper workbench(pegs: Pegboard, poured: Pours, goal: Pattern?, on.change: P
 
   pub fn pour() {
     var after = copy @pours
-    if not @can_pour or not after.add(@loaded) { return }
+    if animate.running or not @can_pour or not after.add(@loaded) { return }
     @fall = Fall { flight: Flight(pegs, @loaded), before: @cups }
     on.change(after)
     animate()
@@ -77,6 +80,9 @@ pub helper workbench(pegs: Pegboard, poured: Pours, goal: Pattern?, on.change: P
       now = await Window.next_frame()
       advance_to(if is_instant { F64.infinity() } else { (now - let_go_at) / 1000.0 })
     }
+
+    // With no fall to hold it off, the rest of a double press would pour another drop.
+    if is_instant { await sleep(double_press) }
   }
 
   fn advance_to(seconds: F64) {
