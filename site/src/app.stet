@@ -11,6 +11,7 @@ import ./progress { Progress }
 import ./puzzles { Puzzle }
 import ./recipes { Recipe, book }
 import ./saved
+import ./scores
 import ./speaker { Speaker, WebAudio }
 import ./special
 import ./workshop { Workshop }
@@ -21,14 +22,21 @@ const config = site.Config { base: "./" }
 
 // These cover every handler and task, including any that's added later. Only four functions write
 // to the browser's storage. Stars are recorded only by the one that takes a Win, and only in a
-// game.
-claim never uses Storage.set except [saved.record_win, saved.save_again, saved.toggle_sound, saved.keep_draft]
-claim never uses Progress.record except [saved.record_win]
-claim never uses saved.record_win except [Game]
+// game. They're merged only by the one that tries a failed save again.
+claim never uses Storage.set except [
+  scores.record_win,
+  scores.save_again,
+  saved.toggle_sound,
+  saved.keep_draft,
+]
+
+claim never uses Progress.record except [scores.record_win]
+claim never uses Progress.merge except [scores.save_again]
+claim never uses scores.record_win except [Game]
 
 view Page() {
   // This is fixed when the page opens, or a win would snatch the board away.
-  var bookmark = saved.results.first_unmade() else 0
+  var bookmark = scores.results.first_unmade() else 0
 
   if router.query("special") is not none {
     <TodaysSpecial/>
@@ -101,7 +109,7 @@ view FriendsPuzzle(code: Str) {
   }
 }
 
-fn way_back() -> Href { "?recipe={(saved.results.first_unmade() else 0) + 1}" }
+fn way_back() -> Href { "?recipe={(scores.results.first_unmade() else 0) + 1}" }
 
 view WayOn(to: Href, label: Str) {
   <a class="button primary" href={to} autofocus>{label}<Icon name={icons.arrow_right}/></a>

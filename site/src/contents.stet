@@ -3,14 +3,14 @@ import icons { Icon }
 import widgets/dialog
 
 import ./recipes { book, chapter_size, chapter_titles }
-import ./saved
+import ./scores
 import ./victory { StarRow }
 
 pub view Contents(on.close) {
   <dialog.Dialog class="book" aria-label="The recipe book" on.close={on.close()}>
     <header>
       <h2>"The recipe book"</h2>
-      <p class="total">"{saved.results.stars_in_book()} of {book.size * 3} stars"</p>
+      <p class="total">"{scores.results.stars_in_book()} of {book.size * 3} stars"</p>
       <button class="ghost icon" aria-label="Close" on.click={on.close()}>
         <Icon name={icons.x}/>
       </button>
@@ -35,6 +35,6 @@ view Entry(index: Int, on.open) {
     </span>
     <b>"{index + 1}. {@recipe.title}"</b>
     <small>{@recipe.puzzle.par().with_noun("drop", "drops")}</small>
-    <StarRow stars={saved.results.stars_of(@recipe.title)}/>
+    <StarRow stars={scores.results.stars_of(@recipe.title)}/>
   </a>
 }

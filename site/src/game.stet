@@ -8,7 +8,7 @@ import ./kitchen { workbench }
 import ./order { Order }
 import ./puzzles { Puzzle, Win }
 import ./recipes { Recipe }
-import ./saved
+import ./scores
 import ./sounds
 import ./stage { Picture }
 import ./tray { Tray }
@@ -24,13 +24,13 @@ pub view Game(series: Str, recipe: Recipe, saved_as: Text?, children: view()) {
   live bench = workbench(@puzzle.board, @pours, @puzzle.pattern, on.change: @pours = value)
   live win = if @bench.is_falling { none } else { Win.of(@puzzle, @pours.drops, @hints_shown > 0) }
 
-  live best = saved_as.map(name => saved.results.stars_of(name)) else 0
+  live best = saved_as.map(name => scores.results.stars_of(name)) else 0
 
   task celebrate {
     restart on @win
 
     if @win is some(win) {
-      if saved_as is some(name) { saved.record_win(name, win) }
+      if saved_as is some(name) { scores.record_win(name, win) }
       sounds.play_win(win.stars)
     }
   }
