@@ -69,7 +69,7 @@ pub fn Pegboard.add(edit self, hole: Hole) {
 pub fn Pegboard.toggle(edit self, hole: Hole) {
   claim @pegs.has(hole) != (old @pegs).has(hole)
   claim every other: Hole {
-    other == hole or are_neighbors(other, hole) or @pegs.has(other) == (old @pegs).has(other)
+    other == hole or @pegs.has(other) == ((old @pegs).has(other) and not are_neighbors(other, hole))
   }
 
   if @has_peg(hole) { @pegs.retain(peg => peg != hole) } else { @add(hole) }
