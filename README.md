@@ -10,6 +10,24 @@ It's written in Stet, whose pages are experimental. It has only been tried in Ch
     stet test           # runs the tests
     stet release        # writes the site to site/dist, which can be served from any folder
 
+## Questions for the owner
+
+SPEC.md doesn't settle these. Each says what's built, and then the alternative.
+
+1. **Should a hint's cost last?** Hint, Drop, Play again and Drop earns three stars on a one-drop
+   recipe, since playing again forgets the hint and leaves the dropper as it was. A reload forgets it
+   too. The browser could remember hints, but that puzzle could then never earn three.
+2. **Should an unfinished attempt be kept?** A reload or another screen loses it, even if the winning
+   drop is in the air. It could be saved for each puzzle.
+3. **Should the workshop be able to undo everything?** Start over, or a stray R, clears its drops for
+   good, and Undo doesn't bring back a peg that was pushed out. It could keep a history.
+4. **May a special be easier than its par?** 57 of 2027's 365 can be made in two drops, not three.
+   The search could skip those, from some date to come.
+5. **May a link give away its answer?** It holds the maker's drops, which is how the page knows that
+   it can be won, and where its hints come from. It could hold just the colors, and do without both.
+6. **Should reduced motion silence a drop?** It lands at once, with no plinks or plops, though a win
+   still has its fanfare. The sounds could play in their own time.
+
 ## How to play
 
 Pick a liquid and a size, drag across the board to aim, and press **Drop**. A guide shows where the
@@ -18,14 +36,20 @@ drop, L and S pick the liquid, D drops, Z undoes and R starts over.
 
 - **Recipes** is a book of 18 puzzles, which can be played in any order.
 - **Today's special** is a new puzzle each day, by your own calendar. A date keeps its puzzle in
-  every version, since its stars are saved under that date.
+  every version, since its stars are saved under that date. A board that's open stays put at
+  midnight, until you ask for the special again.
 - **Make your own** lets you move the pegs, pour freely, and send the result to a friend as a link.
-  The link holds your drops, so a determined friend could read the answer out of it.
+  You have one such board, which is the same in every tab.
 
 Your browser keeps your best stars, your own board and whether the sound is on. It doesn't keep a
-half-finished attempt, or the stars for a friend's puzzle. If its storage is full, the page says so,
-and a win counts until you leave, or is saved along with the next one that fits. If one saved result
-is damaged, the others are kept. If none can be read, the book starts afresh.
+half-finished attempt, or the stars for a friend's puzzle.
+
+If its storage is full, the page says so, and carries on. Stars that didn't fit are tried again at
+the next win, and when you leave the tab, and they're lost if there's still no room as it closes.
+Your own board is tried again at its next change, unless another tab has saved one meanwhile.
+
+If a saved result makes no sense, the others are kept. If the saved text is no longer JSON, or has no
+list of results, the book starts afresh, and the next win sets that text aside.
 
 ## The rules
 
@@ -70,18 +94,19 @@ each size reaches, which are only tested.
   are used up. Taking a drop back removes the latest and no other, and clearing removes them all.
   Neither changes how many are allowed.
 - **Pegs keep their distance.** No two are in neighboring holes of a row. A new peg pushes out its
-  neighbors and no others.
+  neighbors and no others, and pulling one out moves no other.
 - **Every puzzle can be won** within its drops, for three stars, and none starts out solved. That
-  covers the book, the special and any link.
+  covers the book, the special and any link. That the controls can set up those drops is only tested.
 - **Drops win just when all seven colors match** and there are no more of them than are allowed. They
   earn three stars, less one for the spare drop and one for any hints.
 - **Stars are recorded only for a win,** by any handler, including one that's added later. Recording
   takes a `Win`, which holds a puzzle and drops that solve it. It never lowers a recipe's stars, or
-  changes another's. The compiler checks that only a game records one, and that nothing else writes
-  to storage but the functions that save the sound and the draft. That those two leave the stars
-  alone is only tested, and so is that a game passes the player's own drops and hints, under the
-  right name, once the last piece has landed. Stars that were written into storage by hand are
-  believed.
+  changes another's, and merging two tabs' stars keeps the better of each. The compiler checks that
+  only a game records a win, and that just four functions write to storage: two for the stars, and
+  one each for the sound and the draft, which can't name the stars' slot. That the stars are read
+  correctly, and that what's written is the result of that recording or merging, is only tested. So
+  is that a game passes the player's own drops and hints, under the right name, once the last piece
+  has landed. Stars that were written into storage by hand are believed.
 - **A special is colorful.** It asks for at least four colors, and at most one purple cup. It's made
   with three drops and both liquids, and none of those drops falls wholly into one cup. The search
   checks the colors and the cups on every call, and tries again until they're right. That it ends is
@@ -96,12 +121,13 @@ each size reaches, which are only tested.
   A special or a friend's puzzle may have a shorter answer.
 - That a puzzle stays the same under its saved stars. The tests pin every recipe, and the special of
   every date from 2027 to 2036.
-- That a special is found for every date from 2000 to 2099, and for generated ones.
+- That a special is found for every date from 2000 to 2099, and for generated ones. That it's the
+  special of the day on which it was asked for, in generated visits over several days.
 - That a link brings back the board that was sent.
 - That the animation agrees with the rules: each unit is in the air or in a cup at every frame.
-- Saving. The tests start with damaged stars, drafts and settings, fill the storage, and win in two
-  tabs together. They also play generated visits to the first recipe, and compare the cups and the
-  saved stars with a plain model after each step.
+- Saving. The tests start with damaged stars, drafts and settings. They also play generated visits,
+  and compare the page with a plain model after each step: to the first recipe, to the workshop in
+  two tabs, and to two tabs that win while the storage fills and empties.
 - The rest of the page, including that Undo and Start over call the rules above. Its tests win every
   recipe, read back the cups, the guide and the stars, and try interrupted touches, double presses,
   Undo in midair, damaged links and narrow screens. They check when sounds play, but nobody has
@@ -116,7 +142,7 @@ It's all in site/src, where a view's styles and tests are beside it.
 | The rules, with no vars or views | chemistry, splitting, pegboard, falling, pouring, puzzles, progress |
 | The puzzles | recipes, layouts, special, designs |
 | A fall's curves and timing | flight |
-| The state | kitchen, saved |
+| The state | kitchen, scores, saved, calendar |
 | The picture | stage, scenery, dropper, splashes, order |
 | The screens and panels | app, game, workshop, frame, masthead, contents, help, card, controls, tray, hints, victory |
 | Keys, sound and words | keys, sounds, speaker, wording |
