@@ -47,6 +47,13 @@ pub fn load(tab: BrowserTab, drop: Drop) {
   while aimed_mark(tab) > drop.mark { tab.click("Aim left") }
 }
 
+// What the controls say is in the dropper.
+pub fn loaded(tab: BrowserTab) -> Drop {
+  units = tab.value("Size").to_int() else panic("the size isn't a number")
+  is_lemon = tab.attribute("Lemon juice", "aria-pressed") == "true"
+  if is_lemon { lemon(units, aimed_mark(tab)) } else { soda(units, aimed_mark(tab)) }
+}
+
 // Pours each drop, and waits for it to land.
 pub fn pour(tab: BrowserTab, drops: [Drop]) {
   for drop in drops {
@@ -54,6 +61,13 @@ pub fn pour(tab: BrowserTab, drops: [Drop]) {
     tab.click("Drop")
     wait(2500ms)
   }
+}
+
+pub fn poured(tab: BrowserTab) -> Text { tab.texts(css(".tray .poured")).join(" ") }
+
+// Whether the status line offers to bring back the drops that were cleared.
+pub fn offers_drops(tab: BrowserTab) -> Bool {
+  tab.has_text(css(".recipe-card [role=status]"), "Undo brings the drops back.")
 }
 
 pub fn balances(tab: BrowserTab) -> Text { tab.texts(css(".balance")).join(" ") }
