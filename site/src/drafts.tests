@@ -1,8 +1,9 @@
 // Plays generated visits to the workshop in two tabs. There's one draft, so each tab has to show
-// all that has been done to it in either.
+// all that has been done to it in either. Only the offer to bring back cleared drops is a tab's
+// own.
 import test_tabs { BrowserTab, css, open_tab, wait }
 
-import ./playing { QuietSpeaker }
+import ./playing { QuietSpeaker, offers_drops }
 import ./speaker { Speaker }
 
 with test_tabs, Speaker = QuietSpeaker {}
@@ -19,9 +20,13 @@ type Step = toggle(Socket) | pour(FewUnits) | undo | start_over | look_away | re
 data Turn { is_second_tab: Bool, step: Step }
 type Turns = List<Turn> where it.size <= 10
 
-data Model { pegs: List<Socket> = [], tray: List<Text> = [] }
+// The drops that were cleared last, and the tab that cleared them.
+data Offer { tab: BrowserTab, tray: List<Text> }
+data Model { pegs: List<Socket> = [], tray: List<Text> = [], offer: Offer? = none }
 
 fn take_step(tab: BrowserTab, edit model: Model, step: Step) {
+  if step is :look_away | :reload and model.offer?.tab == tab { model.offer = none }
+
   match step {
     :toggle(socket) => {
       for label in ["Move pegs", socket.label, "Move pegs"] { tab.click(label) }
@@ -36,13 +41,19 @@ fn take_step(tab: BrowserTab, edit model: Model, step: Step) {
       tab.press("d")
       wait(3s)
       if model.tray.size < 4 { model.tray.push("+{units}") }
+      model.offer = none
     }
     :undo => {
       tab.press("z")
-      _ = model.tray.pop()
+      if model.offer is some(offer) and offer.tab == tab {
+        model = Model { pegs: model.pegs, tray: offer.tray }
+      } else {
+        _ = model.tray.pop()
+      }
     }
     :start_over => {
       tab.press("r")
+      if not model.tray.is_empty() { model.offer = Offer { tab, tray: model.tray } }
       model.tray.clear()
     }
     :look_away => {
@@ -53,8 +64,7 @@ fn take_step(tab: BrowserTab, edit model: Model, step: Step) {
   }
 }
 
-test "whatever is done to the draft in either tab, both show all of it" (turns: Turns) {
-  set_time_limit(120s)
+fn expect_tabs_follow_model(turns: [Turn]) {
   tabs = [open_tab("/?make"), open_tab("/?make")]
   for tab in tabs { tab.set_frame_rate(2) }
 
@@ -63,10 +73,40 @@ test "whatever is done to the draft in either tab, both show all of it" (turns: 
     take_step(tabs[if turn.is_second_tab { 1 } else { 0 }], edit model, turn.step)
     for tab in tabs {
       expect tab.texts(css(".poured")) == model.tray
+      is_offered = model.offer?.tab == tab
+      expect offers_drops(tab) == is_offered
+      expect tab.is_enabled("Undo") == (is_offered or not model.tray.is_empty())
       for socket in Socket.all {
         is_drawn = tab.count(css(".peg[transform='translate({socket.center})']")) == 1
         expect is_drawn == model.pegs.has(socket)
       }
     }
   }
+}
+
+test "whatever is done to the draft in either tab, both show all of it" (turns: Turns) {
+  set_time_limit(120s)
+  expect_tabs_follow_model(turns)
+}
+
+fn in_first(steps: [Step]) -> List<Turn> { steps.map(step => Turn { is_second_tab: false, step }) }
+
+test "whatever either tab does after Start over, Undo brings back just what's still on offer" {
+  set_time_limit(120s)
+  is_second_tab = each(false, true)
+  between: List<Step> = each(
+    [:toggle(:middle)],
+    [:start_over],
+    [:undo],
+    [:look_away],
+    [:reload],
+    [:pour(3), :undo],
+    [:pour(3), :start_over],
+  )
+
+  expect_tabs_follow_model(
+    in_first([:pour(1), :pour(2), :start_over])
+      + between.map(step => Turn { is_second_tab, step })
+      + in_first([:undo, :undo])
+  )
 }

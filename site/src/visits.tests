@@ -2,7 +2,7 @@
 // rules. Every drop here hits the peg squarely, so the two middle cups share one balance.
 import test_tabs { BrowserTab, css, open_tab, wait }
 
-import ./playing { QuietSpeaker, balances, lemon, load, soda }
+import ./playing { QuietSpeaker, balances, lemon, load, offers_drops, soda }
 import ./speaker { Speaker }
 
 with test_tabs, Speaker = QuietSpeaker {}
@@ -20,6 +20,7 @@ type Steps = List<Step> where it.size <= 12
 
 data Model {
   poured: List<Int> = [],
+  cleared: List<Int> = [],
   is_falling: Bool = false,
   was_hinted: Bool = false,
   best: Int = 0,
@@ -46,6 +47,7 @@ fn take_step(tab: BrowserTab, edit model: Model, step: Step) {
       tab.press("d")
       if not is_won and not model.is_falling and model.poured.size < 2 {
         model.poured.push(squeeze.adds)
+        model.cleared = []
         model.is_falling = true
       }
     }
@@ -55,12 +57,18 @@ fn take_step(tab: BrowserTab, edit model: Model, step: Step) {
     }
     :undo => {
       tab.press("z")
-      _ = model.poured.pop()
+      if model.poured.is_empty() {
+        model.poured = replace(edit model.cleared, [])
+      } else {
+        _ = model.poured.pop()
+      }
+
       model.is_falling = false
     }
     :start_over => {
       tab.press("r")
-      model = Model { best: model.best, was_hinted: model.was_hinted }
+      if not model.poured.is_empty() { model.cleared = replace(edit model.poured, []) }
+      model.is_falling = false
     }
     :hint => if not is_won and not model.was_hinted {
       tab.click("Hint (costs a star)")
@@ -91,6 +99,10 @@ fn expect_page_follows_model(steps: [Step]) {
     expect balances(tab) == "0 0 {middle} {middle} 0 0 0"
     expect tab.count(css(".victory .earned")) == model.stars()
     expect tab.count(css(".recipe-card .earned")) == model.best
+    expect offers_drops(tab) == not model.cleared.is_empty()
+    if model.stars() == 0 {
+      expect tab.is_disabled("Undo") == (model.poured.is_empty() and model.cleared.is_empty())
+    }
 
     saved = tab.stored(:local, "pink-purple-green.progress")
     expect saved
@@ -112,4 +124,10 @@ test "the saved stars climb from one to three, and never come back down" {
     :pour(:half), :let_go(:half), :hint, :land, :undo, :undo, :pour(:enough), :play_again,
     :pour(:enough), :reload, :pour(:half), :pour(:half),
   ])
+}
+
+test "a hint costs its star, whenever it's taken and whatever is cleared or brought back" {
+  var steps: List<Step> = [:pour(:half), :start_over, :undo, :let_go(:half), :start_over, :undo]
+  steps.insert(each(0..steps.size), :hint)
+  expect_page_follows_model(steps + [Step.start_over, :undo])
 }
