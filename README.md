@@ -66,7 +66,16 @@ list of results, the book starts afresh, and the next win sets that text aside.
   drops that make the colors win, once the last piece has landed.
 - A win earns three stars, less one for the spare drop and one for any hints. Undo is free. Starting
   over doesn't forget that you took a hint, but playing again or reopening the puzzle does.
-- Two pegs are never in neighboring holes of a row, so a new peg pushes its neighbors out.
+- Undo takes back the last drop, and puts it in the dropper. After Start over, it brings back all the
+  drops that were cleared instead, in their order and already landed, and leaves the dropper alone.
+  That's on offer until the next drop is poured, the screen is left or the page is reloaded, and the
+  status line says so meanwhile.
+- In the workshop, drops that come back fall through the pegs as those are now, and are saved. Only
+  the tab that cleared them offers them, and a drop that another tab pours ends the offer too. A tab
+  that the browser has frozen can miss a drop that's poured and taken back, and keep its offer. Even
+  so, it never replaces another tab's drops.
+- Two pegs are never in neighboring holes of a row, so a new peg pushes its neighbors out. Undo
+  doesn't move pegs.
 
 ## What's proved
 
@@ -93,6 +102,9 @@ each size reaches, which are only tested.
 - **Drops are limited.** A puzzle allows its par and one spare, and a drop is refused just when those
   are used up. Taking a drop back removes the latest and no other, and clearing removes them all.
   Neither changes how many are allowed.
+- **Clearing loses nothing.** Bringing drops back straight after clearing them gives exactly the
+  drops that there were. Clearing fresh cups keeps the ones that were cleared before. Drops come back
+  only to fresh cups, and never more than are allowed. When the offer ends is only tested.
 - **Pegs keep their distance.** No two are in neighboring holes of a row. A new peg pushes out its
   neighbors and no others, and pulling one out moves no other.
 - **Every puzzle can be won** within its drops, for three stars, and none starts out solved. That
@@ -148,4 +160,5 @@ It's all in site/src, where a view's styles and tests are beside it.
 | Keys, sound and words | keys, sounds, speaker, wording |
 
 The page uses Stet's look, icons, dialogs, shortcuts, tooltips and toasts. It leaves out extra/undo,
-since Undo only takes the last drop off a list, and has to hand that drop back to the dropper.
+since Undo keeps no history: it hands the last drop back to the dropper, or brings back the one list
+of drops that was cleared.

@@ -80,3 +80,53 @@ test "a drop that was cleared in midair comes back landed, and its hint still co
   expect balances(tab) == "0 0 +5 +5 0 0 0" and tab.count(css(".victory .earned")) == 2
   expect tab.stored(:local, "pink-purple-green.progress") == `{"best":{"Half and half":2}}`
 }
+
+test "a hidden tab's offer ends with another tab's drop, even one that's taken back" {
+  (first, second) = (open_tab("/?make"), open_tab("/?make"))
+  pour(first, [lemon(12, 34)])
+  first.click("Start over")
+  first.hide()
+  pour(second, [soda(5, 10)])
+  second.click("Undo")
+  first.show()
+  expect first.is_disabled("Undo") and not offers_drops(first)
+}
+
+test "a tab that never heard of another's drop shows it, and doesn't bring its own back over it" {
+  draft_key = "pink-purple-green.draft"
+  theirs = `"0000000000100000000001000a1e"`
+  tab = open_tab("/?make")
+  pour(tab, [soda(5, 10)])
+  is_missed_first = each(true, false)
+  if is_missed_first { tab.store(:local, draft_key, theirs, is_heard: false) }
+  tab.click("Start over")
+  if not is_missed_first {
+    tab.store(:local, draft_key, theirs, is_heard: false)
+    tab.click("Undo")
+  }
+
+  expect tab.stored(:local, draft_key) == theirs and poured(tab) == "+10"
+  tab.click("Undo")
+  expect balances(tab) == fresh and tab.is_disabled("Undo")
+}
+
+test "with full storage, Undo still brings the workshop's drops back" {
+  tab = open_tab("/?make")
+  pour(tab, [lemon(12, 34), soda(5, 10)])
+  tab.set_storage_full(true)
+  tab.click("Start over")
+  tab.press("z")
+  expect poured(tab) == "+12 −5"
+}
+
+test "every kind of puzzle offers its drops, until its screen is left" {
+  tab = open_tab(each("/?recipe=18", "/?special", "/?puzzle=0000000000100000000001010a1e"))
+  pour(tab, [lemon(8, 28)])
+  for key in ["r", "z"] { tab.press(key) }
+  expect poured(tab) == "+8"
+  tab.press("r")
+  tab.click("Make your own")
+  expect tab.is_disabled("Undo")
+  tab.back()
+  expect tab.is_disabled("Undo") and not offers_drops(tab)
+}

@@ -13,6 +13,7 @@ import ./sounds
 import ./stage { Picture }
 import ./tray { Tray }
 import ./victory { Victory }
+import ./wording
 
 // `saved_as` is the name under which a win is remembered, if it's to be. `children` is the way on,
 // which is shown after a win.
@@ -36,7 +37,7 @@ pub view Game(series: Str, recipe: Recipe, saved_as: Text?, children: view()) {
   }
 
   fn replay() {
-    @bench.start_over()
+    @bench.reset()
     @hints_shown = 0
     Window.focus("picture")
   }
@@ -77,6 +78,8 @@ view Status(bench: workbench, puzzle: Puzzle) {
       "Falling…"
     } else if bench.is_solved {
       "All {cup_count} cups match their tags."
+    } else if bench.can_bring_back {
+      "Cleared. {wording.undo_offer}"
     } else if bench.pours.drops.is_empty() {
       "Match the cups to their tags in {puzzle.par().with_noun("drop", "drops")}."
     } else if bench.pours.left() == 0 {

@@ -21,6 +21,9 @@ pub helper workbench(pegs: Pegboard, poured: Pours, goal: Pattern?, on.change: P
   pub var has_aimed = false
   pub var fall: Fall? = none
 
+  // The drops that Start over cleared. They aren't saved, so only this screen can bring them back.
+  var cleared: List<Drop> = []
+
   pub live board = pegs
   pub live pours = poured
   pub live is_falling = @fall is some(fall) and fall.seconds < fall.flight.seconds()
@@ -32,6 +35,14 @@ pub helper workbench(pegs: Pegboard, poured: Pours, goal: Pattern?, on.change: P
 
   pub live is_solved = not @is_falling and goal is some(pattern) and puzzles.shows(@cups, pattern)
   pub live can_pour = not @is_falling and not @is_solved and @pours.left() > 0
+  pub live can_bring_back = @pours.can_bring_back(@cleared)
+
+  // This watches the drops themselves, since the next one may be poured in another tab.
+  task forget_cleared {
+    run while not @cleared.is_empty() and not @pours.drops.is_empty()
+
+    @cleared = []
+  }
 
   pub fn load(drop: Drop) { @loaded = drop }
   pub fn choose(liquid: Liquid) { @loaded.liquid = liquid }
@@ -50,19 +61,25 @@ pub helper workbench(pegs: Pegboard, poured: Pours, goal: Pattern?, on.change: P
     animate()
   }
 
-  // The drop goes back in the dropper, ready to be adjusted.
+  // Brings back the cleared drops, or else puts the last drop in the dropper, ready to be adjusted.
   pub fn undo() {
     var after = copy @pours
-    @loaded = after.take_back() else return
+    if not after.bring_back(@cleared) { @loaded = after.take_back() else return }
     on.change(after)
     end_fall()
   }
 
   pub fn start_over() {
     var after = copy @pours
-    after.clear()
+    after.clear(edit @cleared)
     on.change(after)
     end_fall()
+  }
+
+  // Starts over for good, with nothing to bring back.
+  pub fn reset() {
+    start_over()
+    @cleared = []
   }
 
   // Skips the rest of the fall, so that the cups show all that has been poured.

@@ -129,8 +129,37 @@ pub fn Pours.take_back(edit self) -> Drop? {
   @drops.pop()
 }
 
-pub fn Pours.clear(edit self) {
+// Moves the drops to `cleared`. If there are none, that keeps the ones that it had.
+pub fn Pours.clear(edit self, edit cleared: List<Drop>) {
   claim @drops.is_empty()
+  claim cleared == if (old @drops).is_empty() { old cleared } else { old @drops }
 
-  @drops.clear()
+  if not @drops.is_empty() { cleared = replace(edit @drops, []) }
+}
+
+pub fn Pours.can_bring_back(self, cleared: [Drop]) -> Bool {
+  @drops.is_empty() and 1 <= cleared.size <= @allowed
+}
+
+// Returns false unless the cups are fresh, and there are drops to bring back that fit.
+pub fn Pours.bring_back(edit self, cleared: [Drop]) -> Bool {
+  claim result == ((old @drops).is_empty() and 1 <= cleared.size <= @allowed)
+  claim if result { @drops == cleared } else { @drops == old @drops }
+
+  if not @can_bring_back(cleared) { return false }
+  @drops = cleared
+  true
+}
+
+spec fn cleared_and_brought_back(pours: Pours, earlier: List<Drop>) -> Pours {
+  var after = pours, cleared = earlier
+  after.clear(edit cleared)
+  _ = after.bring_back(cleared)
+  after
+}
+
+// Whatever was cleared earlier, someone who starts over can have exactly their drops back.
+pub proof fn clearing_loses_nothing(pours: Pours, earlier: List<Drop>) {
+  require not pours.drops.is_empty()
+  claim cleared_and_brought_back(pours, earlier) == pours
 }

@@ -22,7 +22,7 @@ pub view Tray(bench: workbench, has_spare: Bool) {
         }
       }
     </ol>
-    <button class="ghost" disabled={@is_fresh} on.click={bench.undo()}>
+    <button class="ghost" disabled={@is_fresh and not bench.can_bring_back} on.click={bench.undo()}>
       <Icon name={icons.undo_2}/>"Undo"
     </button>
     <button

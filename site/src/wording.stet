@@ -4,6 +4,8 @@ import ./falling { cup_count }
 import ./pegboard { Pegboard }
 import ./pouring { Drop }
 
+pub const undo_offer = "Undo brings the drops back."
+
 pub fn signed(number: Int) -> Text {
   if number > 0 { "+{number}" } else if number < 0 { "−{-number}" } else { "0" }
 }

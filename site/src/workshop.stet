@@ -19,6 +19,7 @@ import ./saved
 import ./scenery
 import ./stage { Picture }
 import ./tray { Tray }
+import ./wording
 
 const holes = pegboard.all_holes()
 
@@ -44,6 +45,9 @@ pub view Workshop() {
       <p role="status">
         if @is_moving_pegs {
           "Press a hole to add a peg, or a peg to pull it out. The cups follow as you go."
+          if @bench.can_bring_back { " {wording.undo_offer}" }
+        } else if @bench.can_bring_back {
+          "Cleared. {wording.undo_offer}"
         } else if @design.drops.is_empty() {
           "Move the pegs, pour up to {puzzles.max_par} drops, and dare a friend to match your colors."
         } else if @can_send {
