@@ -1,6 +1,6 @@
 import test_tabs { css, open_tab, wait }
 
-import ./playing { QuietSpeaker, aimed_mark, forecast, lemon, pour }
+import ./playing { QuietSpeaker, aimed_mark, balances, forecast, lemon, loaded, pour }
 import ./speaker { Speaker }
 
 with test_tabs, Speaker = QuietSpeaker {}
@@ -31,5 +31,24 @@ test "starting over doesn't win back a hint's star, but playing again does" {
   tab.click("Play again")
   expect tab.count(css(".hint")) == 0
   pour(tab, [lemon(8, 30)])
+  expect tab.count(css(".victory .earned")) == 3
+}
+
+test "playing again takes the hint's answer out of the dropper, but it can be set up again" {
+  tab = open_tab("/?recipe=1")
+  tab.click("Hint (costs a star)")
+  tab.click("Drop")
+  wait(3s)
+  expect tab.count(css(".victory .earned")) == 2
+  tab.click("Play again")
+  expect loaded(tab) == lemon(8, 28) and tab.is_disabled("Undo")
+  tab.press("z")
+  expect loaded(tab) == lemon(8, 28) and balances(tab) == "0 0 0 0 0 0 0"
+
+  tab.click("Drop")
+  wait(3s)
+  expect balances(tab) == "0 0 +6 +2 0 0 0" and tab.count(css(".victory")) == 0
+  tab.click("Undo")
+  pour(tab, [lemon(10, 30)])
   expect tab.count(css(".victory .earned")) == 3
 }
