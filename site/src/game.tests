@@ -1,6 +1,7 @@
-import test_tabs { becomes_true, css, open_tab, role, wait }
+import test_tabs { BrowserTab, becomes_true, css, open_tab, role, wait }
 
-import ./playing { QuietSpeaker, balances, colors, lemon, load, pour, soda }
+import ./playing { QuietSpeaker, balances, colors, lemon, load, loaded, pour, soda }
+import ./pouring { Drop }
 import ./speaker { Speaker }
 
 with test_tabs, Speaker = QuietSpeaker {}
@@ -63,4 +64,33 @@ test "every recipe can be won on the page with its own drops, and leads to the n
 
   tab.click(css(".victory a"))
   expect tab.texts(css("h2")) == [recipes.book.get(index + 1)?.title else "Today's special"]
+}
+
+// All the text that shows, what's in the dropper, and what can be done next.
+data Sight { text: Text, dropper: Drop, can_undo: Bool, invites_drag: Bool }
+
+fn sight_of(tab: BrowserTab) -> Sight {
+  Sight {
+    text: tab.screen(),
+    dropper: loaded(tab),
+    can_undo: tab.is_enabled("Undo"),
+    invites_drag: tab.is_visible(css(".cue")),
+  }
+}
+
+test "however a recipe was won, playing again leaves it just as it opens" {
+  set_time_limit(120s)
+  index = each(0, 1, 5)
+  tab = open_tab("/?recipe={index + 1}")
+  tab.set_frame_rate(2)
+  if each(true, false) { tab.click("Hint (costs a star)") }
+  pour(tab, recipes.book[index].puzzle.solution)
+  keys_after_winning: List<Text> = each([], ["s", "down", "left"], ["r", "z"])
+  for key in keys_after_winning { tab.press(key) }
+
+  tab.click("Play again")
+  expect tab.is_focused(css("#picture"))
+  replayed = sight_of(tab)
+  tab.reload()
+  expect replayed == sight_of(tab)
 }
