@@ -65,7 +65,11 @@ list of results, the book starts afresh, and the next win sets that text aside.
 - A puzzle allows the number of drops that it was made with, which is its par, and one spare. Any
   drops that make the colors win, once the last piece has landed.
 - A win earns three stars, less one for the spare drop and one for any hints. Undo is free. Starting
-  over doesn't forget that you took a hint, but playing again or reopening the puzzle does.
+  over doesn't forget that you took a hint, and nor does Undo, but playing again or reopening the
+  puzzle does.
+- Play again leaves a puzzle just as it first opens, with fresh cups, no hints, nothing for Undo to
+  bring back, and 8 units of lemon at mark 28. If you remember a hint's answer and set it up again,
+  you earn three stars.
 - Undo takes back the last drop, and puts it in the dropper. After Start over, it brings back all the
   drops that were cleared instead, in their order and already landed, and leaves the dropper alone.
   That's on offer until the next drop is poured, the screen is left or the page is reloaded, and the

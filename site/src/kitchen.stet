@@ -10,14 +10,17 @@ import ./splitting { max_units }
 // The longest gap between the halves of a double click. Every fall takes longer than this.
 const double_press = 500ms
 
+// This glances off the first recipe's peg.
+const first_drop = Drop { liquid: :lemon, units: 8, mark: 28 }
+
 // The latest drop, the cups as they were before it, and how long ago it was let go.
 pub data Fall { flight: Flight, before: Cups, seconds: F64 = 0.0 }
 
 // The owner keeps the drops that have been poured, and is told what they should change to. Pouring
 // stops once the cups show `goal`, if there is one.
 pub helper workbench(pegs: Pegboard, poured: Pours, goal: Pattern?, on.change: Pours) {
-  // The drop that hangs from the dropper. It starts where it glances off the first recipe's peg.
-  pub var loaded = Drop { liquid: :lemon, units: 8, mark: 28 }
+  // The drop that hangs from the dropper.
+  pub var loaded = first_drop
   pub var has_aimed = false
   pub var fall: Fall? = none
 
@@ -76,10 +79,12 @@ pub helper workbench(pegs: Pegboard, poured: Pours, goal: Pattern?, on.change: P
     end_fall()
   }
 
-  // Starts over for good, with nothing to bring back.
+  // Leaves fresh cups, nothing to bring back, and the dropper as it first was.
   pub fn reset() {
     start_over()
     @cleared = []
+    @loaded = first_drop
+    @has_aimed = false
   }
 
   // Skips the rest of the fall, so that the cups show all that has been poured.
