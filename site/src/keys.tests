@@ -1,6 +1,6 @@
-import test_tabs { css, open_tab, wait }
+import test_tabs { BrowserTab, css, open_tab, wait }
 
-import ./playing { QuietSpeaker, aimed_mark, balances }
+import ./playing { QuietSpeaker, aimed_mark, balances, poured }
 import ./speaker { Speaker }
 
 with test_tabs, Speaker = QuietSpeaker {}
@@ -59,4 +59,27 @@ test "the help gives each color's balances, and keys do nothing behind it" {
   tab.click("Back to the kitchen")
   wait(2s)
   expect balances(tab) == "0 0 0 0 0 0 0"
+}
+
+fn hold(tab: BrowserTab, key: Str, repeats: Int, gap: Duration) {
+  tab.key_down(key)
+  for _ in 0..repeats {
+    wait(gap)
+    tab.key_repeat(key)
+  }
+
+  tab.key_up(key)
+}
+
+test "D, Space and Z act once however long they're held, and an arrow repeats" {
+  tab = open_tab("/?recipe=13")
+  hold(tab, "d", 30, 200ms)
+  expect poured(tab) == "+8"
+  tab.focus(css("#picture"))
+  hold(tab, "space", 30, 200ms)
+  expect poured(tab) == "+8 +8"
+  hold(tab, "z", 20, 50ms)
+  expect poured(tab) == "+8" and aimed_mark(tab) == 28
+  hold(tab, "right", 5, 50ms)
+  expect aimed_mark(tab) == 34
 }
