@@ -1,6 +1,6 @@
 import test_tabs { BrowserTab, css, open_tab, wait }
 
-import ./playing { QuietSpeaker, aimed_mark, balances, poured }
+import ./playing { QuietSpeaker, aimed_mark, balances, lemon, loaded, pour, poured, soda }
 import ./speaker { Speaker }
 
 with test_tabs, Speaker = QuietSpeaker {}
@@ -82,4 +82,31 @@ test "D, Space and Z act once however long they're held, and an arrow repeats" {
   expect poured(tab) == "+8" and aimed_mark(tab) == 28
   hold(tab, "right", 5, 50ms)
   expect aimed_mark(tab) == 34
+}
+
+// Each has two drops poured and two left, so that any key has room to act twice.
+fn half_played(address: Str, browser: Str) -> BrowserTab {
+  tab = open_tab(address, browser: browser)
+  tab.set_frame_rate(2)
+  pour(tab, [lemon(3, 27), soda(5, 29)])
+  tab
+}
+
+test "holding any key is the same as pressing it once, unless it's an arrow" {
+  set_time_limit(120s)
+  ways = commands.map(command => (css("#picture"), command.keys))
+    + [(css("#picture"), "space"), ("Drop", "enter"), ("Undo", "enter")]
+  (target, key) = ways[each(0..ways.size)]
+  address = each("/?recipe=13", "/?make")
+
+  held = half_played(address, "held")
+  held.focus(target)
+  hold(held, key, 2, 3s)
+
+  pressed = half_played(address, "pressed")
+  for _ in 0..(if key is "left" | "right" | "up" | "down" { 3 } else { 1 }) {
+    pressed.press_in(target, key)
+  }
+
+  expect poured(held) == poured(pressed) and loaded(held) == loaded(pressed)
 }
