@@ -32,7 +32,8 @@ SPEC.md doesn't settle these. Each says what's built, and then the alternative.
 
 Pick a liquid and a size, drag across the board to aim, and press **Drop**. A guide shows where the
 pieces will go, and the color that each cup will turn. On a keyboard, the arrows aim and size the
-drop, L and S pick the liquid, D drops, Z undoes and R starts over.
+drop, L and S pick the liquid, D drops, Z undoes and R starts over. The space bar drops too, when the
+board has the focus. The arrows repeat while they're held, and the others act once for each press.
 
 - **Recipes** is a book of 18 puzzles, which can be played in any order.
 - **Today's special** is a new puzzle each day, by your own calendar. A date keeps its puzzle in

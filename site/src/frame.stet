@@ -13,7 +13,8 @@ pub view Frame(bench: workbench, children: view()) {
   <div
     class="kitchen"
     on.keydown={
-      if @listener.press(event, keys.commands) is some(move) { keys.perform(bench, move) }
+      move = @listener.press(event, keys.commands) else return
+      if move.repeats() or not event.repeat { keys.perform(bench, move) }
     }
   >
     <Masthead/>

@@ -17,6 +17,9 @@ pub const commands: List<Command<Move>> = [
   Command { id: :start_over, label: "Start over", keys: "r" },
 ]
 
+// Whether the move is made again while its key is held. The others are made once for each press.
+pub fn Move.repeats(self) -> Bool { self is :left | :right | :larger | :smaller }
+
 pub fn perform(bench: workbench, move: Move) {
   match move {
     :left => bench.aim(bench.loaded.mark - 1)

@@ -46,7 +46,7 @@ pub view Picture(bench: workbench) {
     aria-valuemax={last_mark}
     aria-valuenow={bench.loaded.mark}
     aria-valuetext={wording.describe_aim(bench.board, bench.loaded)}
-    on.keydown.space.prevent={bench.pour()}
+    on.keydown.space.prevent={if not event.repeat { bench.pour() }}
     on.pointerdown={take_hold(event)}
     on.pointermove={follow(event)}
     on.pointerup={let_go(event)}
