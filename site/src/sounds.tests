@@ -1,6 +1,7 @@
-import test_tabs { open_tab }
+import test_tabs { open_tab, wait }
 
-import ./playing { QuietSpeaker, lemon, pour }
+import ./playing { QuietSpeaker, lemon, pour, soda }
+import ./pouring { Drop }
 
 with test_tabs, Speaker = QuietSpeaker {}
 
@@ -38,4 +39,34 @@ test "with less motion a drop makes one plop, and it's the sound's own switch th
   tab.click("Undo")
   pour(tab, [lemon(8, 28)])
   expect Speaker.play.calls[1..].map(call => call.args.tone.seconds) == [0.25, 0.14, 0.14]
+}
+
+// The lengths that tell the tones apart.
+const plink = 0.25
+const plop = 0.14
+const fanfare_note = 0.7
+
+test "with or without motion, each drop is heard when it's poured, and not when it's brought back" {
+  set_time_limit(120s)
+  is_still = each(true, false)
+  is_muted = each(true, false)
+
+  // One drop misses the peg, one rolls off it, and the last is split and wins.
+  (drop, impacts, tune): (Drop, List<F64>, List<F64>) = each(
+    (soda(12, 20), [plop], []),
+    (lemon(1, 29), [plink, plop], []),
+    (lemon(8, 30), [plink, plop, plop], List.filled(4, fanfare_note)),
+  )
+
+  tab = open_tab("/?recipe=1")
+  tab.set_frame_rate(20)
+  tab.set_reduced_motion(is_still)
+  if is_muted { tab.click("Turn the sound off") }
+  pour(tab, [drop])
+  for key in ["r", "z"] { tab.press(key) }
+  wait(2s)
+
+  landing: List<F64> = if is_still { [plop] } else { impacts }
+  expect Speaker.play.calls.map(call => call.args.tone.seconds)
+    == if is_muted { [] } else { landing + tune + tune }
 }
