@@ -81,6 +81,9 @@ list of results, the book starts afresh, and the next win sets that text aside.
   so, it never replaces another tab's drops.
 - Two pegs are never in neighboring holes of a row, so a new peg pushes its neighbors out. Undo
   doesn't move pegs.
+- With the sound on, each piece plinks on a peg and plops into a cup. With reduced motion, a drop
+  lands at once, with one plop however many cups it reaches. Drops that Undo brings back make no
+  sound, though a win still has its fanfare.
 
 ## What's proved
 

@@ -61,7 +61,7 @@ pub helper workbench(pegs: Pegboard, poured: Pours, goal: Pattern?, on.change: P
     if animate.running or not @can_pour or not after.add(@loaded) { return }
     @fall = Fall { flight: Flight(pegs, @loaded), before: @cups }
     on.change(after)
-    animate()
+    animate(@loaded)
   }
 
   // Brings back the cleared drops, or else puts the last drop in the dropper, ready to be adjusted.
@@ -93,7 +93,7 @@ pub helper workbench(pegs: Pegboard, poured: Pours, goal: Pattern?, on.change: P
     @fall = none
   }
 
-  action animate() {
+  action animate(drop: Drop) {
     restart if running
 
     is_instant = Window.matches_media("(prefers-reduced-motion: reduce)")
@@ -103,8 +103,13 @@ pub helper workbench(pegs: Pegboard, poured: Pours, goal: Pattern?, on.change: P
       advance_to(if is_instant { F64.infinity() } else { (now - let_go_at) / 1000.0 })
     }
 
-    // With no fall to hold it off, the rest of a double press would pour another drop.
-    if is_instant { await sleep(double_press) }
+    if is_instant {
+      // Every impact was skipped, so one plop stands for them all.
+      sounds.play_plop(drop.units)
+
+      // With no fall to hold it off, the rest of a double press would pour another drop.
+      await sleep(double_press)
+    }
   }
 
   fn advance_to(seconds: F64) {

@@ -3,6 +3,7 @@ import ./flight { Leg }
 import ./puzzles { Stars }
 import ./saved
 import ./speaker { Speaker, Tone }
+import ./splitting { Units }
 
 // A pentatonic scale, in hertz, so that any notes sound well together. It falls as drops get
 // larger.
@@ -14,11 +15,20 @@ const fanfare = [523.3, 659.3, 784.0, 1046.5]
 
 // A piece plinks on a peg, and plops into a cup.
 pub fn play_impact(leg: Leg) {
-  pitch = notes[leg.units - 1]
   match leg.stop {
-    :peg(_) => play(Tone { first_pitch: pitch, last_pitch: pitch, seconds: 0.25 })
-    :cup(_) => play(Tone { first_pitch: pitch * 0.4, last_pitch: pitch * 1.1, seconds: 0.14 })
+    :peg(_) => play_plink(leg.units)
+    :cup(_) => play_plop(leg.units)
   }
+}
+
+fn play_plink(units: Units) {
+  pitch = notes[units - 1]
+  play(Tone { first_pitch: pitch, last_pitch: pitch, seconds: 0.25 })
+}
+
+pub fn play_plop(units: Units) {
+  pitch = notes[units - 1]
+  play(Tone { first_pitch: pitch * 0.4, last_pitch: pitch * 1.1, seconds: 0.14 })
 }
 
 pub fn play_win(stars: Stars) {
