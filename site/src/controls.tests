@@ -1,4 +1,4 @@
-import test_tabs { css, open_tab }
+import test_tabs { BrowserTab, css, open_tab, wait }
 
 import ./playing { QuietSpeaker }
 import ./speaker { Speaker }
@@ -13,4 +13,49 @@ test "at 320 px, the size is as far from the panel's right edge as its label is 
   label = tab.bounding_box(css(".size label"))
   size = tab.bounding_box(css(".size b", text: "12 units"))
   expect (panel.x + panel.width - size.x - size.width).is_near(label.x - panel.x, 0.5)
+}
+
+// These are on both sides of each width at which the styles change.
+const widths = [320, 330, 345, 360, 374, 375, 390, 600, 799, 800, 1366]
+
+fn expect_even_margins(tab: BrowserTab) {
+  for width in widths {
+    tab.resize(width, 800)
+    panel = tab.bounding_box(css(".controls"))
+    parts = tab.bounding_boxes(css(".controls *"))
+    left = parts.map(part => part.x - panel.x).min() else panic("the panel is empty")
+    right = parts.map(part => panel.x + panel.width - part.x - part.width).min()
+      else panic("the panel is empty")
+    expect left > 8.0 and right.is_near(left, 0.5)
+    expect not tab.overflows_horizontally(css(".controls button"))
+  }
+}
+
+test "from 320 px up, all that's in the panel keeps the same margin on both sides" {
+  set_time_limit(120s)
+  tab = open_tab(each("/?recipe=18", "/?make"))
+  tab.set_frame_rate(2)
+  tab.type("Size", "12")
+  expect_even_margins(tab)
+
+  while not tab.is_visible("No drops left") {
+    tab.click("Drop")
+    wait(3s)
+  }
+
+  expect_even_margins(tab)
+}
+
+test "the hints and the way on from a win keep those margins too" {
+  set_time_limit(120s)
+  tab = open_tab(each("/?recipe=18", "/?special", "/?puzzle=0000000000100000000001010a1e"))
+  tab.set_frame_rate(2)
+  while not tab.is_visible(css(".victory")) {
+    tab.click(css(".hints .ghost"))
+    if not tab.is_visible("Another hint") { expect_even_margins(tab) }
+    tab.click("Drop")
+    wait(3s)
+  }
+
+  expect_even_margins(tab)
 }
