@@ -3,7 +3,8 @@
 A puzzle game in a web page. You drop lemon juice and soda water through pegs that split each drop,
 and tint seven cups of red cabbage juice to match the tags that hang below them.
 
-It's written in Stet, whose pages are experimental. It has only been tried in Chromium.
+It's written in Stet, whose pages are experimental. It has only been tried in Chromium. It fits screens
+from 320 px wide, and narrower ones may not hold it.
 
     stet run --watch    # serves it at http://127.0.0.1:8080
     stet prove          # proves the claims

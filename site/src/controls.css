@@ -12,6 +12,7 @@
   font-weight: 600;
   line-height: 1.2;
   text-align: start;
+  white-space: normal;
 }
 
 .bottle :global(svg) { width: 1.6rem; height: 1.6rem; color: var(--liquid-edge) }
@@ -24,7 +25,12 @@
 .size b { text-align: end; white-space: nowrap }
 
 .trigger { display: grid; grid-template-columns: 3.4rem 1fr 3.4rem; gap: 0.5rem }
-.trigger button { height: 2.8rem; font-size: 1.15rem }
+.trigger button { height: 2.8rem; font-size: 1.15rem; white-space: normal }
+
+@media (max-width: 374px) {
+  .bottle { gap: 0.3rem; padding-inline: 0.25rem }
+  .trigger .primary { padding-inline: 0.3rem }
+}
 
 @media (min-width: 800px) {
   .dials { gap: 0.9rem }

@@ -6,11 +6,13 @@ h3 { font-size: 1.5rem }
 p { text-wrap: balance }
 
 .onward { display: grid; grid-template-columns: auto 1fr; gap: 0.5rem; width: 100%; margin-top: 0.5rem }
-.onward > :global(*) { height: 3rem; padding-inline: 1.1rem; font-size: 1rem }
+.onward > :global(*) { height: 3rem; padding-inline: 1.1rem; font-size: 1rem; white-space: normal }
 
 .stars { display: inline-flex; gap: 0.1em; color: var(--edge) }
 .stars span { display: flex }
 .stars :global(svg) { width: 1em; height: 1em; fill: currentColor }
 .earned { color: var(--gold) }
+
+@media (max-width: 374px) { .onward > :global(*) { padding-inline: 0.6rem } }
 
 @keyframes arrive { from { scale: 0; rotate: -90deg } 70% { scale: 1.3 } }
