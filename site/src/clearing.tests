@@ -130,3 +130,16 @@ test "every kind of puzzle offers its drops, until its screen is left" {
   tab.back()
   expect tab.is_disabled("Undo") and not offers_drops(tab)
 }
+
+test "Undo stays under a finger while the workshop's drops are cleared and brought back" {
+  tab = open_tab("/?make")
+  tab.set_frame_rate(2)
+  tab.resize(each(320, 390, 1366), 900)
+  tab.click("Drop")
+  wait(3s)
+  place = tab.bounding_box("Undo")
+  for label in ["Start over", "Undo"] {
+    tab.click(label)
+    expect tab.bounding_box("Undo") == place
+  }
+}

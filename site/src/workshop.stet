@@ -47,7 +47,7 @@ pub view Workshop() {
           "Press a hole to add a peg, or a peg to pull it out. The cups follow as you go."
           if @bench.can_bring_back { " {wording.undo_offer}" }
         } else if @bench.can_bring_back {
-          "Cleared. {wording.undo_offer}"
+          "{wording.undo_offer} Once you pour another, they're gone for good."
         } else if @design.drops.is_empty() {
           "Move the pegs, pour up to {puzzles.max_par} drops, and dare a friend to match your colors."
         } else if @can_send {
