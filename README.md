@@ -4,30 +4,12 @@ A puzzle game in a web page. You drop lemon juice and soda water through pegs th
 and tint seven cups of red cabbage juice to match the tags that hang below them.
 
 It's written in Stet, whose pages are experimental. It has only been tried in Chromium. It fits screens
-from 320 px wide, and narrower ones may not hold it.
+that are 320 px wide or more, and may overflow a narrower one.
 
     stet run --watch    # serves it at http://127.0.0.1:8080
     stet prove          # proves the claims
     stet test           # runs the tests
     stet release        # writes the site to site/dist, which can be served from any folder
-
-## Questions for the owner
-
-SPEC.md doesn't settle these. Each says what's built, and then the alternative.
-
-1. **Should a hint's cost last?** Hint, Drop, Play again and Drop earns three stars on a one-drop
-   recipe, since playing again forgets the hint and leaves the dropper as it was. A reload forgets it
-   too. The browser could remember hints, but that puzzle could then never earn three.
-2. **Should an unfinished attempt be kept?** A reload or another screen loses it, even if the winning
-   drop is in the air. It could be saved for each puzzle.
-3. **Should the workshop be able to undo everything?** Start over, or a stray R, clears its drops for
-   good, and Undo doesn't bring back a peg that was pushed out. It could keep a history.
-4. **May a special be easier than its par?** 57 of 2027's 365 can be made in two drops, not three.
-   The search could skip those, from some date to come.
-5. **May a link give away its answer?** It holds the maker's drops, which is how the page knows that
-   it can be won, and where its hints come from. It could hold just the colors, and do without both.
-6. **Should reduced motion silence a drop?** It lands at once, with no plinks or plops, though a win
-   still has its fanfare. The sounds could play in their own time.
 
 ## How to play
 
@@ -42,16 +24,6 @@ board has the focus. The arrows repeat while they're held, and the others act on
   midnight, until you ask for the special again.
 - **Make your own** lets you move the pegs, pour freely, and send the result to a friend as a link.
   You have one such board, which is the same in every tab.
-
-Your browser keeps your best stars, your own board and whether the sound is on. It doesn't keep a
-half-finished attempt, or the stars for a friend's puzzle.
-
-If its storage is full, the page says so, and carries on. Stars that didn't fit are tried again at
-the next win, and when you leave the tab, and they're lost if there's still no room as it closes.
-Your own board is tried again at its next change, unless another tab has saved one meanwhile.
-
-If a saved result makes no sense, the others are kept. If the saved text is no longer JSON, or has no
-list of results, the book starts afresh, and the next win sets that text aside.
 
 ## The rules
 
@@ -72,6 +44,10 @@ list of results, the book starts afresh, and the next win sets that text aside.
 - Play again leaves a puzzle just as it first opens, with fresh cups, no hints, nothing for Undo to
   bring back, and 8 units of lemon at mark 28. If you remember a hint's answer and set it up again,
   you earn three stars.
+- A special or a friend's puzzle may have an answer that's shorter than its par, and that earns three
+  stars too.
+- A link holds its maker's drops, which is how the page knows that it can be won, and where its hints
+  come from. So anyone who decodes it has the answer.
 - Undo takes back the last drop, and puts it in the dropper. After Start over, it brings back all the
   drops that were cleared instead, in their order and already landed, and leaves the dropper alone.
   That's on offer until the next drop is poured, the screen is left or the page is reloaded, and the
@@ -85,6 +61,16 @@ list of results, the book starts afresh, and the next win sets that text aside.
 - With the sound on, each piece plinks on a peg and plops into a cup. With reduced motion, a drop
   lands at once, with one plop however many cups it reaches. Drops that Undo brings back make no
   sound, though a win still has its fanfare.
+- The letter keys go by the letter that's typed, so they don't work on a layout such as Cyrillic.
+  Each has a button that does.
+- Your browser keeps your best stars, your own board and whether the sound is on. It doesn't keep the
+  stars for a friend's puzzle, or an unfinished attempt. A reload or another screen loses that, even
+  if the winning drop is in the air.
+- If its storage is full, the page says so, and carries on. Stars that didn't fit are tried again at
+  the next win, and when you leave the tab, and they're lost if there's still no room as it closes.
+  Your own board is tried again at its next change, unless another tab has saved one meanwhile.
+- If a saved result makes no sense, the others are kept. If the saved text is no longer JSON, or has
+  no list of results, the book starts afresh, and the next win sets that text aside.
 
 ## What's proved
 
@@ -139,7 +125,6 @@ each size reaches, which are only tested.
 
 - The exact shares and throws. The whole fall is compared with a slow model, on generated boards.
 - That no recipe in the book can be made in fewer drops than its par, by trying every combination.
-  A special or a friend's puzzle may have a shorter answer.
 - That a puzzle stays the same under its saved stars. The tests pin every recipe, and the special of
   every date from 2027 to 2036.
 - That a special is found for every date from 2000 to 2099, and for generated ones. That it's the
@@ -149,10 +134,12 @@ each size reaches, which are only tested.
 - Saving. The tests start with damaged stars, drafts and settings. They also play generated visits,
   and compare the page with a plain model after each step: to the first recipe, to the workshop in
   two tabs, and to two tabs that win while the storage fills and empties.
+- That a hint costs its star whatever is cleared or brought back, and that Play again leaves a puzzle
+  as it first opens.
 - The rest of the page, including that Undo and Start over call the rules above. Its tests win every
   recipe, read back the cups, the guide and the stars, and try interrupted touches, double presses,
-  Undo in midair, damaged links and narrow screens. They check when sounds play, but nobody has
-  listened to them.
+  held keys, Undo in midair and damaged links. They measure the controls' margins at widths from
+  320 px up. They check when sounds play, but nobody has listened to them.
 
 ## The code
 
