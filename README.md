@@ -38,20 +38,37 @@ board has the focus. The arrows repeat while they're held, and the others act on
   from −4 down.
 - A puzzle allows the number of drops that it was made with, which is its par, and one spare. Any
   drops that make the colors win, once the last piece has landed.
-- A win earns three stars, less one for the spare drop and one for any hints. Undo is free. Starting
-  over doesn't forget that you took a hint, and nor does Undo, but playing again or reopening the
-  puzzle does.
+- A win earns three stars, less one for the spare drop and one for any hints, however many and of
+  either kind. Undo and taking a drop out are free. Starting over doesn't forget that you took a
+  hint, and nor does Undo or taking a drop out, but playing again or reopening the puzzle does.
 - Play again leaves a puzzle just as it first opens, with fresh cups, no hints, nothing for Undo to
   bring back, and 8 units of lemon at mark 28. If you remember a hint's answer and set it up again,
   you earn three stars.
 - A special or a friend's puzzle may have an answer that's shorter than its par, and that earns three
   stars too.
-- A link holds its maker's drops, which is how the page knows that it can be won, and where its hints
-  come from. So anyone who decodes it has the answer.
-- Undo takes back the last drop, and puts it in the dropper. After Start over, it brings back all the
-  drops that were cleared instead, in their order and already landed, and leaves the dropper alone.
-  That's on offer until the next drop is poured, the screen is left or the page is reloaded, and the
-  status line says so meanwhile.
+- A link holds its maker's drops, which is how the page knows that it can be won. They're the cook's
+  drops for its hints. So anyone who decodes it has the answer.
+- Pressing a drop in the tray takes it out, and puts it in the dropper. Keys 1 to 5 do the same by its
+  place, and nothing for an empty place. The others keep their order, and the cups are as if it had
+  never been poured. Any other drop that's in the air lands at once, silently. If the cups now match,
+  that's a win with the drops that remain. A double click or a held key takes out just one drop. The
+  workshop saves the change, and its other tabs show it.
+- A hint gives one step toward a win within par, so it never leads to the spare drop. It uses the
+  first of these that applies.
+  1. If your drops are all among the cook's, in any order, it gives the first of the cook's that you
+     haven't poured. A drop that the cook pours twice counts twice.
+  2. If a win within par can keep all your drops, it gives a drop that leads to such a win in the
+     fewest more drops. Among those it picks the largest, then lemon before soda, then the lowest mark.
+  3. Otherwise it names a drop to take out. Of the ways to take out as few drops as possible, so that
+     a win within par can keep the rest, it names the latest drop that any of them takes out.
+- A hint to pour loads the dropper, and pressing it loads the dropper again. It says how many drops
+  are still to go, counting itself. A hint to take out names the drop and marks it in the tray, and
+  leaves the dropper alone. Asking never changes the cups. One hint shows at a time, until your drops
+  change. While a drop is falling, asking does nothing and costs nothing.
+- Undo takes back the last drop in the tray, and puts it in the dropper. After Start over, it brings
+  back all the drops that were cleared instead, in their order and already landed, and leaves the
+  dropper alone. That's on offer until the next drop is poured, the screen is left or the page is
+  reloaded, and the status line says so meanwhile.
 - In the workshop, drops that come back fall through the pegs as those are now, and are saved. Only
   the tab that cleared them offers them, and a drop that another tab pours ends the offer too. A tab
   that the browser has frozen can miss a drop that's poured and taken back, and keep its offer. Even
