@@ -16,7 +16,8 @@ table Socket | label: Str              | center: Str {
 }
 
 type FewUnits = Int where 1 <= it <= 3
-type Step = toggle(Socket) | pour(FewUnits) | undo | start_over | look_away | reload
+type Key = Int where 1 <= it <= 5
+type Step = toggle(Socket) | pour(FewUnits) | undo | take_out(Key) | start_over | look_away | reload
 data Turn { is_second_tab: Bool, step: Step }
 type Turns = List<Turn> where it.size <= 10
 
@@ -50,6 +51,10 @@ fn take_step(tab: BrowserTab, edit model: Model, step: Step) {
       } else {
         _ = model.tray.pop()
       }
+    }
+    :take_out(number) => {
+      tab.press("{number}")
+      if number <= model.tray.size { _ = model.tray.remove(number - 1) }
     }
     :start_over => {
       tab.press("r")
@@ -101,6 +106,7 @@ test "whatever either tab does after Start over, Undo brings back just what's st
     [:look_away],
     [:reload],
     [:pour(3), :undo],
+    [:pour(3), :take_out(1)],
     [:pour(3), :start_over],
   )
 

@@ -3,7 +3,17 @@ import widgets/shortcuts { Command }
 
 import ./kitchen { workbench }
 
-pub type Move = left | right | larger | smaller | lemon | soda | pour | undo | start_over
+pub type Move =
+  | left
+  | right
+  | larger
+  | smaller
+  | lemon
+  | soda
+  | pour
+  | undo
+  | start_over
+  | take_out(place: Size)
 
 pub const commands: List<Command<Move>> = [
   Command { id: :left, label: "Aim left", keys: "left" },
@@ -15,6 +25,11 @@ pub const commands: List<Command<Move>> = [
   Command { id: :pour, label: "Drop", keys: "d" },
   Command { id: :undo, label: "Undo", keys: "z" },
   Command { id: :start_over, label: "Start over", keys: "r" },
+  Command { id: :take_out(0), label: "Take out drop 1", keys: "1" },
+  Command { id: :take_out(1), label: "Take out drop 2", keys: "2" },
+  Command { id: :take_out(2), label: "Take out drop 3", keys: "3" },
+  Command { id: :take_out(3), label: "Take out drop 4", keys: "4" },
+  Command { id: :take_out(4), label: "Take out drop 5", keys: "5" },
 ]
 
 // Whether the move is made again while its key is held. The others are made once for each press.
@@ -31,5 +46,6 @@ pub fn perform(bench: workbench, move: Move) {
     :pour => bench.pour()
     :undo => bench.undo()
     :start_over => bench.start_over()
+    :take_out(place) => bench.take_out(place)
   }
 }

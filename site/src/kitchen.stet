@@ -72,6 +72,14 @@ pub helper workbench(pegs: Pegboard, poured: Pours, goal: Pattern?, on.change: P
     end_fall()
   }
 
+  // Puts the drop at this place in the tray back in the dropper, if there is one.
+  pub fn take_out(place: Size) {
+    var after = copy @pours
+    @loaded = after.take_out(place) else return
+    on.change(after)
+    end_fall()
+  }
+
   pub fn start_over() {
     var after = copy @pours
     after.clear(edit @cleared)

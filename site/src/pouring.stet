@@ -129,6 +129,18 @@ pub fn Pours.take_back(edit self) -> Drop? {
   @drops.pop()
 }
 
+// Takes out the drop at this place, counting from 0. It's none if the place is empty.
+pub fn Pours.take_out(edit self, place: Size) -> Drop? {
+  claim result == (old @drops).get(place)
+
+  // Putting it back in its place gives the drops that there were, so no other has gone or moved.
+  claim old @drops
+    == if result is some(drop) { @drops[..place] + [drop] + @drops[place..] } else { @drops }
+
+  if place >= @drops.size { return none }
+  @drops.remove(place)
+}
+
 // Moves the drops to `cleared`. If there are none, that keeps the ones that it had.
 pub fn Pours.clear(edit self, edit cleared: List<Drop>) {
   claim @drops.is_empty()

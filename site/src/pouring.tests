@@ -30,3 +30,14 @@ test "a drop that's taken back can be poured again" {
   expect pours.take_back() is none
   expect pours.left() == 1 and pours.add(drop)
 }
+
+test "taking out one of two equal drops goes by its place, and an empty place has none" {
+  twin = Drop { liquid: :soda, units: 5, mark: 20 }
+  between = Drop { ..twin, liquid: :lemon }
+  var pours = Pours(4)
+  for drop in [twin, between, twin] { expect pours.add(drop) }
+
+  expect pours.take_out(3) is none and pours.left() == 1
+  expect pours.take_out(2) == twin and pours.drops == [twin, between]
+  expect pours.take_out(0) == twin and pours.drops == [between] and pours.left() == 3
+}

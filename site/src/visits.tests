@@ -14,8 +14,21 @@ table Squeeze | adds: Int {
   back        | -2
 }
 
+// The last of these is for a place that this recipe's tray doesn't have.
+type Key = Int where 1 <= it <= 3
+
 // `pour` waits for its drop to land, and `let_go` doesn't.
-type Step = pour(Squeeze) | let_go(Squeeze) | land | undo | start_over | hint | play_again | reload
+type Step =
+  | pour(Squeeze)
+  | let_go(Squeeze)
+  | land
+  | undo
+  | take_out(Key)
+  | start_over
+  | hint
+  | play_again
+  | reload
+
 type Steps = List<Step> where it.size <= 12
 
 data Model {
@@ -64,6 +77,13 @@ fn take_step(tab: BrowserTab, edit model: Model, step: Step) {
       }
 
       model.is_falling = false
+    }
+    :take_out(number) => {
+      tab.press("{number}")
+      if number <= model.poured.size {
+        _ = model.poured.remove(number - 1)
+        model.is_falling = false
+      }
     }
     :start_over => {
       tab.press("r")
@@ -116,7 +136,11 @@ test "whatever is pressed, the cups and the saved stars are as a plain model say
 }
 
 test "a winning drop that's stopped in midair saves nothing" {
-  expect_page_follows_model([:let_go(:enough), each(Step.undo, :start_over, :reload), :land])
+  expect_page_follows_model([
+    :let_go(:enough),
+    each(Step.undo, :take_out(1), :start_over, :reload),
+    :land,
+  ])
 }
 
 test "the saved stars climb from one to three, and never come back down" {
