@@ -77,7 +77,7 @@ fn expect_tabs_follow_model(turns: [Turn]) {
   for turn in turns {
     take_step(tabs[if turn.is_second_tab { 1 } else { 0 }], edit model, turn.step)
     for tab in tabs {
-      expect tab.texts(css(".poured")) == model.tray
+      expect tab.texts(css(".poured b")) == model.tray
       is_offered = model.offer?.tab == tab
       expect offers_drops(tab) == is_offered
       expect tab.is_enabled("Undo") == (is_offered or not model.tray.is_empty())

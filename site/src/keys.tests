@@ -1,6 +1,6 @@
 import test_tabs { BrowserTab, css, open_tab, wait }
 
-import ./playing { QuietSpeaker, aimed_mark, balances, lemon, loaded, pour, poured, soda }
+import ./playing { QuietSpeaker, aimed_mark, balances, hold, lemon, loaded, pour, poured, soda }
 import ./speaker { Speaker }
 
 with test_tabs, Speaker = QuietSpeaker {}
@@ -59,16 +59,6 @@ test "the help gives each color's balances, and keys do nothing behind it" {
   tab.click("Back to the kitchen")
   wait(2s)
   expect balances(tab) == "0 0 0 0 0 0 0"
-}
-
-fn hold(tab: BrowserTab, key: Str, repeats: Int, gap: Duration) {
-  tab.key_down(key)
-  for _ in 0..repeats {
-    wait(gap)
-    tab.key_repeat(key)
-  }
-
-  tab.key_up(key)
 }
 
 test "D, Space and Z act once however long they're held, and an arrow repeats" {

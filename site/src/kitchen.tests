@@ -33,7 +33,7 @@ test "soda cancels lemon, as the forecast said that it would" {
   pour(tab, [soda(12, 30)])
   expect balances(tab) == "0 0 0 −4 0 0 0"
   expect colors(tab) == "purple purple purple green purple purple purple"
-  expect tab.texts(css(".tray li")) == ["+8", "−12"]
+  expect tab.texts(css(".tray li")) == ["+8 at 28", "−12 at 30"]
   expect tab.texts(css(".order .sr-only"))[3] == "The cup is green, at −4."
 }
 
@@ -41,7 +41,7 @@ test "pressing Drop twice pours once" {
   tab = open_tab("/")
   tab.double_click("Drop")
   wait(3s)
-  expect balances(tab) == "0 0 +6 +2 0 0 0" and tab.texts(css(".tray li")) == ["+8", "spare"]
+  expect balances(tab) == "0 0 +6 +2 0 0 0" and tab.texts(css(".tray li")) == ["+8 at 28", "spare"]
 }
 
 test "changing the dropper doesn't change a drop that's falling" {
@@ -100,7 +100,7 @@ test "for someone who asks for less motion, a double click still pours once" {
   wait(150ms)
   tab.click("Drop")
   wait(1s)
-  expect balances(tab) == "0 0 +6 +2 0 0 0" and tab.texts(css(".tray li")) == ["+8", "spare"]
+  expect balances(tab) == "0 0 +6 +2 0 0 0" and tab.texts(css(".tray li")) == ["+8 at 28", "spare"]
 }
 
 type Trigger = button | letter | space

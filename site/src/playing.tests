@@ -63,7 +63,20 @@ pub fn pour(tab: BrowserTab, drops: [Drop]) {
   }
 }
 
-pub fn poured(tab: BrowserTab) -> Text { tab.texts(css(".tray .poured")).join(" ") }
+pub fn hold(tab: BrowserTab, key: Str, repeats: Int, gap: Duration) {
+  tab.key_down(key)
+  for _ in 0..repeats {
+    wait(gap)
+    tab.key_repeat(key)
+  }
+
+  tab.key_up(key)
+}
+
+pub fn poured(tab: BrowserTab) -> Text { tab.texts(css(".tray .poured b")).join(" ") }
+
+// The button for a drop in the tray, counting from 1.
+pub fn tray_drop(number: Int) -> Text { css(".tray li:nth-child({number}) button") }
 
 // Whether the status line offers to bring back the drops that were cleared.
 pub fn offers_drops(tab: BrowserTab) -> Bool {

@@ -1,20 +1,34 @@
-.tray { display: flex; flex-wrap: wrap; align-items: center; justify-content: end }
-.tray button:not(.icon) { padding-inline: 0.5rem }
+.tray { display: flex; flex-wrap: wrap; gap: 0.25rem 0; align-items: center; justify-content: end }
 
-ol { display: flex; flex: 1; gap: 0.25rem; margin: 0; padding: 0; list-style: none }
+.undoing { display: flex }
+.undoing button:not(.icon) { padding-inline: 0.5rem }
 
-li {
+ol { display: flex; flex: 1; gap: 0.25rem; margin: 0; padding: 0; outline: none; list-style: none }
+
+li { width: 3.2rem; height: 3.2rem; margin: 0 }
+
+li:not(.poured), li button {
   display: grid;
   place-content: center;
-  width: 2.3rem;
-  height: 2.3rem;
-  margin: 0;
   border: 2px solid var(--edge);
   border-radius: 50%;
   color: var(--muted-foreground);
-  font-size: 0.85rem;
 }
 
-.spare { border-style: dashed }
-.spare small { font-size: 0.64rem }
-.poured { border-color: var(--liquid-edge); background: var(--liquid); color: #2b2040; font-weight: 700 }
+li.spare { border-style: dashed }
+small { color: inherit; font-size: 0.8rem }
+
+.poured button {
+  gap: 0;
+  width: 100%;
+  height: 100%;
+  padding: 0;
+  border-color: var(--liquid-edge);
+  background: var(--liquid);
+  color: #2b2040;
+  line-height: 1.05;
+  text-align: center;
+  cursor: pointer;
+}
+
+.poured button:hover { border-color: var(--primary) }

@@ -58,7 +58,7 @@ test "a draft is still there after trying it, and after a reload" {
   tab.back()
   expect balances(tab) == "+4 +4 0 0 0 0 0"
   tab.reload()
-  expect balances(tab) == "+4 +4 0 0 0 0 0" and tab.texts(css(".tray .poured")) == ["+8"]
+  expect balances(tab) == "+4 +4 0 0 0 0 0" and tab.texts(css(".tray .poured")) == ["+8 at 10"]
 }
 
 test "pressing a peg in the picture pulls that peg out" {
