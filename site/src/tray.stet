@@ -32,7 +32,11 @@ pub view Tray(bench: workbench, has_spare: Bool) {
       }
     </ol>
     <div class="undoing">
-      <button class="ghost" disabled={@is_fresh and not bench.can_bring_back} on.click={bench.undo()}>
+      <button
+        class="ghost"
+        disabled={@is_fresh and not bench.can_bring_back}
+        on.click={bench.undo()}
+      >
         <Icon name={icons.undo_2}/>"Undo"
       </button>
       <button
