@@ -1,6 +1,6 @@
 import test_tabs { BrowserTab, css, open_tab, wait }
 
-import ./playing { QuietSpeaker }
+import ./playing { QuietSpeaker, ask, pour, soda }
 import ./speaker { Speaker }
 
 with test_tabs, Speaker = QuietSpeaker {}
@@ -51,11 +51,21 @@ test "the hints and the way on from a win keep those margins too" {
   tab = open_tab(each("/?recipe=18", "/?special", "/?puzzle=0000000000100000000001010a1e"))
   tab.set_frame_rate(2)
   while not tab.is_visible(css(".victory")) {
-    tab.click(css(".hints .ghost"))
-    if not tab.is_visible("Another hint") { expect_even_margins(tab) }
+    ask(tab)
+    if tab.has_text(css(".hints"), "1 drop to go") { expect_even_margins(tab) }
     tab.click("Drop")
     wait(3s)
   }
 
+  expect_even_margins(tab)
+}
+
+test "so does a hint to take out the last drop of a full tray, with its cross" {
+  set_time_limit(120s)
+  tab = open_tab("/?recipe=18")
+  tab.set_frame_rate(2)
+  pour(tab, [soda(12, 28); 5])
+  ask(tab)
+  expect tab.is_visible(css(".tray li:last-child .cross"))
   expect_even_margins(tab)
 }

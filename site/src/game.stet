@@ -3,9 +3,11 @@ import ./card { Card }
 import ./controls { Controls }
 import ./falling { cup_count }
 import ./frame { Frame }
+import ./hinting { Hint, hint_for }
 import ./hints { Hints }
 import ./kitchen { workbench }
 import ./order { Order }
+import ./pouring { Pours }
 import ./puzzles { Puzzle, Win }
 import ./recipes { Recipe }
 import ./scores
@@ -19,11 +21,12 @@ import ./wording
 // which is shown after a win.
 pub view Game(series: Str, recipe: Recipe, saved_as: Text?, children: view()) {
   var pours = recipe.puzzle.fresh_pours()
-  var hints_shown: Size = 0
+  var hint: Hint? = none
+  var was_hinted = false
 
   live puzzle = recipe.puzzle
-  live bench = workbench(@puzzle.board, @pours, @puzzle.pattern, on.change: @pours = value)
-  live win = if @bench.is_falling { none } else { Win.of(@puzzle, @pours.drops, @hints_shown > 0) }
+  live bench = workbench(@puzzle.board, @pours, @puzzle.pattern, on.change: keep_pours(value))
+  live win = if @bench.is_falling { none } else { Win.of(@puzzle, @pours.drops, @was_hinted) }
 
   live best = saved_as.map(name => scores.results.stars_of(name)) else 0
 
@@ -36,9 +39,23 @@ pub view Game(series: Str, recipe: Recipe, saved_as: Text?, children: view()) {
     }
   }
 
+  // A hint is only good for the drops that it was given for.
+  fn keep_pours(pours: Pours) {
+    if pours != @pours { @hint = none }
+    @pours = pours
+  }
+
+  fn ask_for_hint() {
+    if @bench.is_falling { return }
+    given = hint_for(@puzzle, @pours.drops) else return
+    @hint = given
+    @was_hinted = true
+    if given is :pour(drop, _) { @bench.load(drop) }
+  }
+
   fn replay() {
     @bench.reset()
-    @hints_shown = 0
+    @was_hinted = false
     Window.focus("picture")
   }
 
@@ -63,8 +80,12 @@ pub view Game(series: Str, recipe: Recipe, saved_as: Text?, children: view()) {
         </Victory>
       } else {
         <Controls bench={@bench}/>
-        <Tray bench={@bench} has_spare={true}/>
-        <Hints bench={@bench} solution={@puzzle.solution} shown={edit @hints_shown}/>
+        <Tray
+          bench={@bench}
+          has_spare={true}
+          marked={if @hint is some(:take_out(place)) { place } else { none }}
+        />
+        <Hints bench={@bench} hint={@hint} was_hinted={@was_hinted} on.ask={ask_for_hint()}/>
       }
     </section>
   </Frame>

@@ -1,33 +1,34 @@
-// Gives away the drops that a puzzle was made with, one at a time.
+// The hint that's showing, if there is one, and the button that asks for it.
 import icons { Icon }
 
+import ./hinting { Hint }
 import ./kitchen { workbench }
-import ./pouring { Drop }
 import ./wording
 
-pub view Hints(bench: workbench, solution: [Drop], edit shown: Size) {
-  fn show_next() {
-    drop = solution.get(@shown) else return
-    @shown += 1
-    bench.load(drop)
-  }
-
+pub view Hints(bench: workbench, hint: Hint?, was_hinted: Bool, on.ask) {
   <div class="hints">
-    if @shown > 0 { <p>"Starting from fresh cups, the cook pours:"</p> }
-    for i, drop in solution[..@shown] key i {
-      <button
-        class="small hint {drop.liquid.name}"
-        aria-label={wording.describe(drop)}
-        on.click={bench.load(drop)}
-      >
-        "{wording.effect_of(drop.liquid, drop.units)} at mark {drop.mark}"
-      </button>
-    }
-    if @shown < solution.size {
-      <button class="small ghost" on.click={show_next()}>
-        <Icon name={icons.lightbulb}/>
-        if @shown == 0 { "Hint (costs a star)" } else { "Another hint" }
-      </button>
-    }
+    // This is there even while it's empty, or a screen reader might not announce what comes into
+    // it.
+    <div class="advice" aria-live="polite" aria-atomic="true">
+      match hint {
+        some(:pour(drop, to_go)) => {
+          <button class="hint {drop.liquid.name}" on.click={bench.load(drop)}>
+            {wording.describe(drop)}
+          </button>
+          <p>"{to_go.with_noun("drop", "drops")} to go, counting this one."</p>
+        }
+        some(:take_out(place)) => if bench.pours.drops.get(place) is some(drop) {
+          <p>
+            <b>"Take out the {wording.ordinals[place]} drop."</b>
+            <span>" {wording.describe(drop)}"</span>
+          </p>
+        }
+        none => {}
+      }
+    </div>
+    <button class="ghost" on.click={on.ask()}>
+      <Icon name={icons.lightbulb}/>
+      if was_hinted { "Another hint" } else { "Hint (costs a star)" }
+    </button>
   </div>
 }

@@ -78,6 +78,11 @@ pub fn poured(tab: BrowserTab) -> Text { tab.texts(css(".tray .poured b")).join(
 // The button for a drop in the tray, counting from 1.
 pub fn tray_drop(number: Int) -> Text { css(".tray li:nth-child({number}) button") }
 
+// The words of the hint that's showing, where a screen reader would announce them.
+pub fn hint(tab: BrowserTab) -> Text { tab.texts(css(".hints [aria-live=polite] > *")).join(" | ") }
+
+pub fn ask(tab: BrowserTab) { tab.click(css(".hints .ghost")) }
+
 // Whether the status line offers to bring back the drops that were cleared.
 pub fn offers_drops(tab: BrowserTab) -> Bool {
   tab.has_text(css(".recipe-card [role=status]"), "Undo brings the drops back.")

@@ -32,3 +32,17 @@ small { color: inherit; font-size: 0.8rem }
 }
 
 .poured button:hover { border-color: var(--primary) }
+.poured .marked { position: relative; border: 3px solid var(--foreground) }
+
+.cross {
+  display: flex;
+  position: absolute;
+  top: -0.7rem;
+  right: 0;
+  padding: 0.1rem;
+  border-radius: 50%;
+  background: var(--foreground);
+  color: var(--paper);
+}
+
+.cross :global(svg) { width: 1rem; height: 1rem; stroke-width: 3 }

@@ -4,8 +4,9 @@ import icons { Icon }
 import ./kitchen { workbench }
 import ./wording
 
-// If `has_spare`, the last drop is marked as one that shouldn't be needed.
-pub view Tray(bench: workbench, has_spare: Bool) {
+// If `has_spare`, the last drop is marked as one that shouldn't be needed. `marked` is the place of
+// the drop that a hint says to take out.
+pub view Tray(bench: workbench, has_spare: Bool, marked: Size? = none) {
   live is_fresh = bench.pours.drops.is_empty()
 
   <div class="tray">
@@ -17,11 +18,14 @@ pub view Tray(bench: workbench, has_spare: Bool) {
           <li class="poured {drop.liquid.name}" key={bench.pours.drops.size}>
             <button
               class="plain"
+              class.marked={marked == slot}
               aria-label="Take out drop {slot + 1}: {wording.describe(drop)}"
+              aria-description={if marked == slot { "The hint names this one." } else { none }}
               on.click={bench.take_out(slot)}
             >
               <b>{wording.effect_of(drop.liquid, drop.units)}</b>
               <small>" at {drop.mark}"</small>
+              if marked == slot { <span class="cross"><Icon name={icons.x}/></span> }
             </button>
           </li>
         } else if has_spare and slot + 1 == bench.pours.allowed {

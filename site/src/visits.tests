@@ -2,7 +2,7 @@
 // rules. Every drop here hits the peg squarely, so the two middle cups share one balance.
 import test_tabs { BrowserTab, css, open_tab, wait }
 
-import ./playing { QuietSpeaker, balances, lemon, load, offers_drops, soda }
+import ./playing { QuietSpeaker, balances, hint, lemon, load, offers_drops, soda }
 import ./speaker { Speaker }
 
 with test_tabs, Speaker = QuietSpeaker {}
@@ -36,6 +36,7 @@ data Model {
   cleared: List<Int> = [],
   is_falling: Bool = false,
   was_hinted: Bool = false,
+  shows_hint: Bool = false,
   best: Int = 0,
 }
 
@@ -46,6 +47,7 @@ fn Model.stars(self) -> Int {
 
 fn take_step(tab: BrowserTab, edit model: Model, step: Step) {
   is_won = model.stars() > 0
+  before = copy model.poured
   match step {
     :pour(squeeze) => {
       take_step(tab, edit model, :let_go(squeeze))
@@ -90,9 +92,9 @@ fn take_step(tab: BrowserTab, edit model: Model, step: Step) {
       if not model.poured.is_empty() { model.cleared = replace(edit model.poured, []) }
       model.is_falling = false
     }
-    :hint => if not is_won and not model.was_hinted {
-      tab.click("Hint (costs a star)")
-      model.was_hinted = true
+    :hint => if not is_won {
+      tab.click(if model.was_hinted { "Another hint" } else { "Hint (costs a star)" })
+      if not model.is_falling { (model.was_hinted, model.shows_hint) = (true, true) }
     }
     :play_again => if is_won {
       tab.click("Play again")
@@ -104,6 +106,7 @@ fn take_step(tab: BrowserTab, edit model: Model, step: Step) {
     }
   }
 
+  if model.poured != before { model.shows_hint = false }
   model.best = max(model.best, model.stars())
 }
 
@@ -120,6 +123,7 @@ fn expect_page_follows_model(steps: [Step]) {
     expect tab.count(css(".victory .earned")) == model.stars()
     expect tab.count(css(".recipe-card .earned")) == model.best
     expect offers_drops(tab) == not model.cleared.is_empty()
+    expect (hint(tab) != "") == model.shows_hint
     if model.stars() == 0 {
       expect tab.is_disabled("Undo") == (model.poured.is_empty() and model.cleared.is_empty())
     }
@@ -145,12 +149,12 @@ test "a winning drop that's stopped in midair saves nothing" {
 
 test "the saved stars climb from one to three, and never come back down" {
   expect_page_follows_model([
-    :pour(:half), :let_go(:half), :hint, :land, :undo, :undo, :pour(:enough), :play_again,
+    :pour(:half), :hint, :let_go(:half), :land, :undo, :undo, :pour(:enough), :play_again,
     :pour(:enough), :reload, :pour(:half), :pour(:half),
   ])
 }
 
-test "a hint costs its star, whenever it's taken and whatever is cleared or brought back" {
+test "a hint costs its star, whenever it's given and whatever is cleared or brought back" {
   var steps: List<Step> = [:pour(:half), :start_over, :undo, :let_go(:half), :start_over, :undo]
   steps.insert(each(0..steps.size), :hint)
   expect_page_follows_model(steps + [Step.start_over, :undo])

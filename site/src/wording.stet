@@ -6,6 +6,9 @@ import ./pouring { Drop }
 
 pub const undo_offer = "Undo brings the drops back."
 
+// The places in the largest tray.
+pub const ordinals: List<Text> = ["first", "second", "third", "fourth", "fifth"]
+
 pub fn signed(number: Int) -> Text {
   if number > 0 { "+{number}" } else if number < 0 { "−{-number}" } else { "0" }
 }
