@@ -1,5 +1,6 @@
 // Compares the hints with a slow model of README.md's rules, which tries everything.
 import ./chemistry { Cup, Liquid }
+import ./designs { Design }
 import ./pegboard { Hole, Pegboard }
 import ./pouring { Cups, first_mark, last_mark }
 import ./recipes { book }
@@ -181,4 +182,13 @@ test "a drop that's poured more often than the cook pours it isn't among the coo
 test "taking out one early drop comes before taking out two later ones" {
   puzzle = Puzzle.of(Pegboard(), [lemon(2, 5), lemon(2, 5)]) else panic("it has a color")
   expect follow_hints(puzzle, [soda(8, 5), lemon(2, 5), lemon(3, 5)]) == [:take_out(0)]
+}
+
+// A search for slow hints, over boards, cooks and trays, found none that takes more work than this.
+test "on a crowded board, a full tray of which nothing can stay is emptied from its end" {
+  design =
+    Design.from_code("045204a90151054a012104000b30000b14000806010c2f") else panic("it's a code")
+  puzzle = Puzzle.of(design.board, design.drops) else panic("it has colors")
+  mine = [lemon(11, 16), lemon(10, 16), lemon(9, 15), lemon(10, 16), lemon(11, 16)]
+  expect follow_hints(puzzle, mine)[..5] == List.filled_by(5, at => Hint.take_out(4 - at))
 }

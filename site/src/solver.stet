@@ -102,11 +102,25 @@ fn Solver.can_finish(self, balances: Balances, count: Size) -> Bool {
   }
 
   (place, share) = hardest else panic("some cup is off")
+
+  // Nearly all the time goes on the last drop, which is usually ruled out by the first cup or two.
+  if count == 1 {
+    return @givers_of(place, share).any(adds => @is_finished_by(balances, adds))
+  }
+
   for adds in @givers_of(place, share) {
     if @can_finish(plus(balances, adds), count - 1) { return true }
   }
 
   false
+}
+
+fn Solver.is_finished_by(self, balances: Balances, adds: Balances) -> Bool {
+  for place in 0..cup_count {
+    if gap_to(@puzzle.pattern[place], balances[place] + adds[place]) != 0 { return false }
+  }
+
+  true
 }
 
 fn Solver.givers_of(self, place: Place, share: Share) -> [Balances] {
