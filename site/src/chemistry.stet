@@ -28,7 +28,14 @@ pub fn Cup.add(edit self, liquid: Liquid, units: Size) {
 // What's left after acid and soda have canceled. It's positive if the cup is acidic.
 pub fn Cup.balance(self) -> Int { Int(@lemon) - Int(@soda) }
 
+pub spec fn shade_at(balance: Int) -> Shade {
+  if balance >= 4 { return :pink }
+  if balance <= -4 { return :green }
+  if balance > 0 { :magenta } else if balance < 0 { :blue } else { :purple }
+}
+
 pub fn Cup.shade(self) -> Shade {
+  claim result == shade_at(@lemon - @soda)
   claim (result == :purple) == (@lemon == @soda)
   claim (result is :pink | :magenta) == (@lemon > @soda)
   claim (result == :pink) == (@lemon >= @soda + 4)

@@ -30,8 +30,12 @@ spec fn units_poured(drops: [Drop], liquid: Liquid) -> Int {
   drops.sum(drop => if drop.liquid == liquid { drop.units } else { 0 })
 }
 
-spec fn units_landed(board: Pegboard, drops: [Drop], liquid: Liquid, place: Place) -> Int {
+pub spec fn units_landed(board: Pegboard, drops: [Drop], liquid: Liquid, place: Place) -> Int {
   drops.sum(drop => if drop.liquid == liquid { drop.course(board).units_into(place) } else { 0 })
+}
+
+pub spec fn balance_of(board: Pegboard, drops: [Drop], place: Place) -> Int {
+  units_landed(board, drops, :lemon, place) - units_landed(board, drops, :soda, place)
 }
 
 // Each cup holds just what these drops sent into it.

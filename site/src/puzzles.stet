@@ -1,8 +1,8 @@
 // A puzzle is a pegboard and a row of colors to make on it.
-import ./chemistry { Shade }
+import ./chemistry { Shade, shade_at }
 import ./falling { cup_count }
 import ./pegboard { Pegboard }
-import ./pouring { Cups, Drop, Pours, cups_after }
+import ./pouring { Cups, Drop, Pours, balance_of, cups_after }
 
 pub const max_par = 4
 
@@ -63,6 +63,17 @@ pub fn count_matches(cups: Cups, pattern: Pattern) -> Size {
 
 // How many drops the puzzle was made with.
 pub fn Puzzle.par(self) -> Size { @solution.size }
+
+pub spec fn makes_colors(puzzle: Puzzle, drops: [Drop]) -> Bool {
+  every place in 0..cup_count {
+    shade_at(balance_of(puzzle.board, drops, place)) == puzzle.pattern[place]
+  }
+}
+
+// These drops and at most `count` more, of any liquid, size and mark, make the colors.
+pub spec fn can_be_won(puzzle: Puzzle, drops: [Drop], count: Int) -> Bool {
+  any more: List<Drop> { more.size <= count and makes_colors(puzzle, drops + more) }
+}
 
 // The player gets one drop to spare.
 pub fn Puzzle.fresh_pours(self) -> Pours {
