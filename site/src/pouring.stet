@@ -31,10 +31,14 @@ spec fn units_poured(drops: [Drop], liquid: Liquid) -> Int {
 }
 
 pub spec fn units_landed(board: Pegboard, drops: [Drop], liquid: Liquid, place: Place) -> Int {
+  claim 0 <= result <= drops.size * max_units
+
   drops.sum(drop => if drop.liquid == liquid { drop.course(board).units_into(place) } else { 0 })
 }
 
 pub spec fn balance_of(board: Pegboard, drops: [Drop], place: Place) -> Int {
+  claim result.abs() <= drops.size * max_units
+
   units_landed(board, drops, :lemon, place) - units_landed(board, drops, :soda, place)
 }
 

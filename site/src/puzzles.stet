@@ -17,6 +17,9 @@ pub type Puzzle {
 }
   claim 1 <= @solution.size <= max_par
   claim shows(cups_after(@board, @solution), @pattern)
+  claim every place in 0..cup_count {
+    shade_at(balance_of(@board, @solution, place)) == @pattern[place]
+  }
   // Fresh cups are purple, so no puzzle starts out solved.
   claim @pattern.any(shade => shade != :purple)
 

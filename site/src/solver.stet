@@ -9,7 +9,12 @@ import ./splitting { Units, max_units }
 
 part proofs/solver
 
-type Balances = [Int; cup_count]
+// The search adds at most a par of drops to at most a par of the player's.
+const max_drops = 2 * max_par
+const max_balance = max_drops * max_units
+
+type Balance = Int where -max_balance <= it <= max_balance
+type Balances = [Balance; cup_count]
 
 // How many more drops may be poured.
 type Count = Int where 0 <= it <= max_par
@@ -37,6 +42,7 @@ pub type Solver {
 
 pub fn Solver.new(puzzle: Puzzle) -> Solver {
   claim result.puzzle == puzzle
+  claim never panics except ["deep recursion"]
 
   choices = find_choices(puzzle.board)
   givers = List.filled_by(cup_count, place => {
@@ -110,6 +116,7 @@ fn find_givers(choices: [Choice], place: Place, share: Share) -> List<Choice> {
 
 // Whether these drops and at most `count` more can make the puzzle's colors.
 pub fn Solver.can_win(self, drops: [Drop], count: Count) -> Bool {
+  require drops.size <= max_par
   claim result == can_be_won(@puzzle, drops, count)
 
   @can_finish(balances_after(@puzzle.board, drops), count, proof_only(drops))
@@ -117,6 +124,7 @@ pub fn Solver.can_win(self, drops: [Drop], count: Count) -> Bool {
 
 // The preferred drop to pour next, of those that lead to a win with at most `count` more after it.
 pub fn Solver.next_drop(self, drops: [Drop], count: Count) -> Drop? {
+  require drops.size < max_par
   claim if result is some(drop) { can_be_won(@puzzle, drops + [drop], count) }
   claim if result is none {
     every drop: Drop { not can_be_won(@puzzle, drops + [drop], count) }
@@ -140,8 +148,9 @@ pub fn Solver.next_drop(self, drops: [Drop], count: Count) -> Drop? {
 
 // `drops` are those that left these balances.
 fn Solver.can_finish(self, balances: Balances, count: Count, drops: ProofOnly<List<Drop>>) -> Bool {
-  proved require are_balances(balances, @puzzle.board, drops)
+  proved require are_balances(balances, @puzzle.board, drops) and drops.size + count <= max_drops
   claim result == can_be_won(@puzzle, drops, count)
+  claim never panics except ["deep recursion"]
 
   proof no_more_drops(@puzzle, drops)
   fewest = fewest_drops(@puzzle, balances, drops)
@@ -177,8 +186,10 @@ fn Solver.can_finish(self, balances: Balances, count: Count, drops: ProofOnly<Li
 // No fewer drops than this hold enough of each liquid to close the gaps.
 fn fewest_drops(puzzle: Puzzle, balances: Balances, drops: ProofOnly<List<Drop>>) -> Int {
   proved require are_balances(balances, puzzle.board, drops)
+  claim every place in 0..cup_count { gap_after(puzzle, drops, place).abs() <= result * max_units }
   claim result >= 0 and (result == 0) == makes_colors(puzzle, drops)
   claim not can_be_won(puzzle, drops, result - 1)
+  claim never panics
 
   var lemon_needed = 0, soda_needed = 0
   for place in 0..cup_count {
@@ -199,7 +210,14 @@ fn fewest_drops(puzzle: Puzzle, balances: Balances, drops: ProofOnly<List<Drop>>
 
 // Of the cups that are off, the one whose share of its gap the fewest choices give.
 fn Solver.hardest_share(self, balances: Balances, count: Count) -> (Place, Share) {
-  proved require count > 0
+  proved require any place in 0..cup_count {
+    exact_gap(@puzzle.pattern[place], balances[place]) != 0
+  }
+
+  proved require every place in 0..cup_count {
+    exact_gap(@puzzle.pattern[place], balances[place]).abs() <= count * max_units
+  }
+
   claim is_share(result.1, exact_gap(@puzzle.pattern[result.0], balances[result.0]), count)
 
   var hardest: (Place, Share)? = none
@@ -207,6 +225,9 @@ fn Solver.hardest_share(self, balances: Balances, count: Count) -> (Place, Share
     invariant if hardest is some((other, share)) {
       is_share(share, exact_gap(@puzzle.pattern[other], balances[other]), count)
     }
+
+    invariant hardest is not none
+      or every done in 0..place { exact_gap(@puzzle.pattern[done], balances[done]) == 0 }
 
     gap = gap_to(@puzzle.pattern[place], balances[place])
     if gap == 0 { continue }
@@ -238,7 +259,9 @@ fn Solver.is_finished_by(
     balances[place] + adds[place] == balance_of(@puzzle.board, drops, place)
   }
 
+  proved require drops.size <= max_drops
   claim result == can_be_won(@puzzle, drops, 0)
+  claim never panics
 
   proof no_more_drops(@puzzle, drops)
   for place in 0..cup_count {
@@ -249,7 +272,7 @@ fn Solver.is_finished_by(
 }
 
 // The least that has to be added to a cup's balance to give it this color.
-fn gap_to(shade: Shade, balance: Int) -> Int {
+fn gap_to(shade: Shade, balance: Balance) -> Int {
   claim result == exact_gap(shade, balance)
 
   nearest = match shade {
@@ -264,16 +287,23 @@ fn gap_to(shade: Shade, balance: Int) -> Int {
 }
 
 fn balances_after(board: Pegboard, drops: [Drop]) -> Balances {
+  proved require drops.size <= max_par
   claim are_balances(result, board, drops)
+  claim never panics except ["deep recursion"]
 
-  var balances = [0; cup_count]
+  var balances: Balances = [0; cup_count]
   for place, cup in cups_after(board, drops) { balances[place] = cup.balance() }
 
   balances
 }
 
 fn plus(balances: Balances, adds: Balances) -> Balances {
+  proved require every place in 0..cup_count {
+    (balances[place] + adds[place]).abs() <= max_balance
+  }
+
   claim every place in 0..cup_count { result[place] == balances[place] + adds[place] }
+  claim never panics
 
   var sums = balances
   for place in 0..cup_count { sums[place] += adds[place] }

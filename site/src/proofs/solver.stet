@@ -249,3 +249,18 @@ proof fn one_drop_holds_no_more(board: Pegboard, drop: Drop, liquid: Liquid) {
       == if drop.liquid == liquid { drop.course(board).units_into(place) } else { 0 }
   }
 }
+
+pub proof fn wins_take_a_drop(puzzle: Puzzle, drops: [Drop], count: Int) {
+  require count <= max_par and not makes_colors(puzzle, drops)
+  claim if can_be_won(puzzle, drops, count) {
+    any drop: Drop { can_be_won(puzzle, drops + [drop], count - 1) }
+  }
+
+  prove every more: List<Drop> {
+    if more.size <= count and makes_colors(puzzle, drops + more) {
+      more.size > 0 and can_be_won(puzzle, drops + [more[0]], count - 1)
+    }
+  } by {
+    any_drop_can_go_first(puzzle, drops, more, 0, count)
+  }
+}
