@@ -77,11 +77,7 @@ fn follow_cook(puzzle: Puzzle, drops: [Drop], rest: [Drop]) -> Hint {
 
   proof cooks_drops_win(puzzle, drops + rest)
   var to_go: Size = 1
-  while not is_won(puzzle, drops + rest[..to_go]) {
-    invariant 1 <= to_go <= rest.size
-
-    to_go += 1
-  }
+  while not is_won(puzzle, drops + rest[..to_go]) { to_go += 1 }
 
   proof solver.wins_with(puzzle, drops + [rest[0]], rest[1..to_go], to_go - 1)
   :pour(rest[0], to_go)
@@ -128,10 +124,6 @@ fn is_won(puzzle: Puzzle, drops: [Drop]) -> Bool {
 proof fn cooks_drops_win(puzzle: Puzzle, drops: [Drop]) {
   require is_permutation(drops, puzzle.solution)
   claim makes_colors(puzzle, drops)
-
-  prove every place in 0..falling.cup_count {
-    balance_of(puzzle.board, drops, place) == balance_of(puzzle.board, puzzle.solution, place)
-  }
 }
 
 // Does as each hint says, unless the drops have already won. The page never calls this, which is
@@ -145,7 +137,6 @@ pub fn win_by_hints(puzzle: Puzzle, take pours: Pours) -> Win? {
 
   if is_won(puzzle, pours.drops) { return none }
   while hint_for(puzzle, pours.drops) is some(hint) {
-    invariant pours.allowed == puzzle.solution.size + 1
     invariant pours.drops.size <= puzzle.solution.size or not makes_colors(puzzle, pours.drops)
 
     // Drops come out until the rest can stay, and from then on they're only poured.

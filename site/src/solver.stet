@@ -58,7 +58,6 @@ fn find_choices(board: Pegboard) -> List<Choice> {
   var choices = List<Choice>(), seen = Set<Balances>()
   drops = drops_by_preference()
   for at, drop in drops {
-    invariant every choice in choices { are_balances(choice.adds, board, [choice.drop]) }
     invariant every adds in seen {
       any choice in choices { choice.adds == adds }
     }
@@ -222,10 +221,6 @@ fn Solver.hardest_share(self, balances: Balances, count: Count) -> (Place, Share
 
   var hardest: (Place, Share)? = none
   for place in 0..cup_count {
-    invariant if hardest is some((other, share)) {
-      is_share(share, exact_gap(@puzzle.pattern[other], balances[other]), count)
-    }
-
     invariant hardest is not none
       or every done in 0..place { exact_gap(@puzzle.pattern[done], balances[done]) == 0 }
 

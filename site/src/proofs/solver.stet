@@ -91,7 +91,6 @@ proof fn some_choice_does_as_well(
     }
   }
 
-  prove has_choice(puzzle.board, choices, drop)
   prove every choice in choices {
     if are_balances(choice.adds, puzzle.board, [drop])
         and can_be_won(puzzle, drops + [drop], count) {
@@ -110,13 +109,6 @@ proof fn only_balances_matter(puzzle: Puzzle, one: [Drop], other: [Drop], count:
   }
 
   claim if can_be_won(puzzle, one, count) { can_be_won(puzzle, other, count) }
-
-  prove every more: List<Drop> {
-    if makes_colors(puzzle, one + more) { makes_colors(puzzle, other + more) }
-  } by {
-    balances_add_up(puzzle.board, one, more)
-    balances_add_up(puzzle.board, other, more)
-  }
 }
 
 proof fn some_giver_wins(
@@ -145,7 +137,6 @@ proof fn some_giver_wins(
       }
 
       small_shares_fall_short(puzzle.board, more, place, share, count)
-      balances_add_up(puzzle.board, drops, more)
     }
   }
 }
@@ -164,8 +155,6 @@ pub proof fn any_drop_can_go_first(
     balance_of(puzzle.board, drops + [more[at]] + more.without(at), place)
       == balance_of(puzzle.board, drops + more, place)
   }
-
-  wins_with(puzzle, drops + [more[at]], more.without(at), count - 1)
 }
 
 proof fn small_shares_fall_short(
@@ -185,8 +174,6 @@ proof fn small_shares_fall_short(
 
   if more.size > 0 {
     small_shares_fall_short(board, more[1..], place, share, count - 1)
-    prove more == [more[0]] + more[1..]
-    balances_add_up(board, [more[0]], more[1..])
   }
 }
 
@@ -227,7 +214,6 @@ proof fn drops_hold_no_more(board: Pegboard, drops: [Drop], liquid: Liquid) {
 
   if drops.size > 0 {
     drops_hold_no_more(board, drops[1..], liquid)
-    prove drops == [drops[0]] + drops[1..]
     prove every place in 0..cup_count {
       units_landed(board, drops, liquid, place)
         == units_landed(board, [drops[0]], liquid, place)
