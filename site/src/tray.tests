@@ -1,6 +1,6 @@
 import test_tabs { BrowserTab, css, open_blank_tab, open_tab, wait }
 
-import ./playing { QuietSpeaker, balances, hold, lemon, loaded, pour, poured, soda, tray_drop }
+import ./playing { QuietSpeaker, ask, balances, hold, lemon, loaded, pour, poured, soda, tray_drop }
 import ./speaker { Speaker }
 
 with test_tabs, Speaker = QuietSpeaker {}
@@ -88,4 +88,18 @@ test "from 320 px up, a full tray's drops are in one row, and each is large enou
     expect boxes.size == 5 and not tab.overflows_horizontally(css(".poured button"))
     expect boxes.all(box => box.width >= 44.0 and box.height >= 44.0 and box.y == boxes[0].y)
   }
+}
+
+test "in a small window, a double click pours nothing when the hint's going makes the page scroll" {
+  set_time_limit(120s)
+  tab = open_tab("/?recipe=18")
+  tab.set_frame_rate(2)
+  tab.resize(320, 640)
+  pour(tab, [soda(12, 28); 3])
+  ask(tab)
+  tab.scroll_by(css("html"), 0.0, 1000.0)
+  place = tab.bounding_box(tray_drop(3))
+  tab.double_click(tray_drop(3))
+  expect tab.bounding_box(tray_drop(1)).y > place.y + 30.0
+  expect poured(tab) == "−12 −12" and loaded(tab) == soda(12, 28)
 }
