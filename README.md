@@ -15,8 +15,13 @@ that are 320 px wide or more, and may overflow a narrower one.
 
 Pick a liquid and a size, drag across the board to aim, and press **Drop**. A guide shows where the
 pieces will go, and the color that each cup will turn. On a keyboard, the arrows aim and size the
-drop, L and S pick the liquid, D drops, Z undoes and R starts over. The space bar drops too, when the
-board has the focus. The arrows repeat while they're held, and the others act once for each press.
+drop, L and S pick the liquid, D drops, Z undoes, 1 to 5 take a drop out and R starts over. The space
+bar drops too, when the board has the focus. The arrows repeat while they're held, and the others act
+once for each press.
+
+The tray shows the size and mark of each drop that you've poured. To repair an attempt, press any of
+them, and it goes back in the dropper while the others stay. If you're stuck, press **Hint**. It starts
+from your drops, and either loads the next one to pour or marks one to take out with a cross.
 
 - **Recipes** is a book of 18 puzzles, which can be played in any order.
 - **Today's special** is a new puzzle each day, by your own calendar. A date keeps its puzzle in
@@ -52,7 +57,8 @@ board has the focus. The arrows repeat while they're held, and the others act on
   place, and nothing for an empty place. The others keep their order, and the cups are as if it had
   never been poured. Any other drop that's in the air lands at once, silently. If the cups now match,
   that's a win with the drops that remain. A double click or a held key takes out just one drop. The
-  workshop saves the change, and its other tabs show it.
+  workshop saves the change, and its other tabs show it. Like Z and R, those keys still work after a
+  win.
 - A hint gives one step toward a win within par, so it never leads to the spare drop. It uses the
   first of these that applies.
   1. If your drops are all among the cook's, in any order, it gives the first of the cook's that you
@@ -62,9 +68,10 @@ board has the focus. The arrows repeat while they're held, and the others act on
   3. Otherwise it names a drop to take out. Of the ways to take out as few drops as possible, so that
      a win within par can keep the rest, it names the latest drop that any of them takes out.
 - A hint to pour loads the dropper, and pressing it loads the dropper again. It says how many drops
-  are still to go, counting itself. A hint to take out names the drop and marks it in the tray, and
-  leaves the dropper alone. Asking never changes the cups. One hint shows at a time, until your drops
-  change. While a drop is falling, asking does nothing and costs nothing.
+  are still to go, counting itself. If the cups would match before the cook's last drop, the count
+  stops there. A hint to take out names the drop and marks it in the tray, and leaves the dropper
+  alone. Asking never changes the cups. One hint shows at a time, until your drops change, so asking
+  again before then gives the same one. While a drop is falling, asking does nothing and costs nothing.
 - Undo takes back the last drop in the tray, and puts it in the dropper. After Start over, it brings
   back all the drops that were cleared instead, in their order and already landed, and leaves the
   dropper alone. That's on offer until the next drop is poured, the screen is left or the page is
@@ -114,6 +121,14 @@ each size reaches, which are only tested.
 - **Drops are limited.** A puzzle allows its par and one spare, and a drop is refused just when those
   are used up. Taking a drop back removes the latest and no other, and clearing removes them all.
   Neither changes how many are allowed.
+- **Taking out a drop removes that drop and no other.** The rest keep their order, an empty place
+  changes nothing, and as many drops are allowed as before.
+- **The hints always win.** On any puzzle, from any drops that haven't won yet, doing as each hint says
+  comes to an end, in a win within par for two stars. A hint to pour leads to such a win in no more
+  drops than it says. Finding a hint always ends, and never panics unless the stack runs out.
+- **No drop is taken out needlessly.** A hint never says to take one out when a win within par could
+  keep them all, with any liquids, sizes and marks for the rest. Which hint is chosen, of those that
+  would lead to a win, is only tested.
 - **Clearing loses nothing.** Bringing drops back straight after clearing them gives exactly the
   drops that there were. Clearing fresh cups keeps the ones that were cleared before. Drops come back
   only to fresh cups, and never more than are allowed. When the offer ends is only tested.
@@ -151,12 +166,20 @@ each size reaches, which are only tested.
 - Saving. The tests start with damaged stars, drafts and settings. They also play generated visits,
   and compare the page with a plain model after each step: to the first recipe, to the workshop in
   two tabs, and to two tabs that win while the storage fills and empties.
+- That a hint is the one that the three rules pick, with the right count of drops to go. It's compared
+  with a slow model that tries everything, on generated boards up to a par of three, and on boards
+  with one peg at a par of four.
+- That the page shows the hint for the drops in the tray, until they change. It's in a live region,
+  but nobody has tried it with a screen reader.
 - That a hint costs its star whatever is cleared or brought back, and that Play again leaves a puzzle
   as it first opens.
-- The rest of the page, including that Undo and Start over call the rules above. Its tests win every
-  recipe, read back the cups, the guide and the stars, and try interrupted touches, double presses,
-  held keys, Undo in midair and damaged links. They measure the controls' margins at widths from
-  320 px up. They check when sounds play, but nobody has listened to them.
+- The rest of the page, including that the tray, Undo and Start over call the rules above. Its tests
+  win every recipe, read back the cups, the guide and the stars, and try interrupted touches, double
+  presses, held keys, Undo in midair and damaged links. They measure the controls' margins at widths
+  from 320 px up. They check when sounds play, but nobody has listened to them.
+
+A hint's speed was measured by hand, in Chromium, and not on a phone. The slowest that a search over
+boards and trays could find, which is the last test in hinting.tests, takes about 0.2 seconds.
 
 ## The code
 
@@ -165,6 +188,7 @@ It's all in site/src, where a view's styles and tests are beside it.
 | Part | Files |
 |-|-|
 | The rules, with no vars or views | chemistry, splitting, pegboard, falling, pouring, puzzles, progress |
+| Choosing a hint | hinting, solver, and its lemmas in proofs/solver |
 | The puzzles | recipes, layouts, special, designs |
 | A fall's curves and timing | flight |
 | The state | kitchen, scores, saved, calendar |

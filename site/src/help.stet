@@ -32,9 +32,19 @@ pub view Help(on.close) {
         <b>"Check the labels over the cups, and drop."</b>
         " Each shows what its cup will get, in the color that the cup will turn."
       </li>
+      <li>
+        <b>"Press any drop in the tray to take it out."</b>
+        " It goes back in the dropper."
+      </li>
+      <li>
+        <b>"Stuck? Ask for a hint."</b>
+        " It starts from your drops, and gives the next one to pour, or names one to take out."
+        " Hints never need the spare drop."
+      </li>
     </ol>
     <p>
-      "A win earns three stars, less one for the spare drop and one for any hints. Undo is free."
+      "A win earns three stars, less one for the spare drop and one for any number of hints. Undo"
+      " and taking a drop out are free."
     </p>
     <shortcuts.Sheet class="wide-only" commands={keys.commands}/>
     <button class="primary" on.click={on.close()}>"Back to the kitchen"</button>

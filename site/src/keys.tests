@@ -100,3 +100,11 @@ test "holding any key is the same as pressing it once, unless it's an arrow" {
 
   expect poured(held) == poured(pressed) and loaded(held) == loaded(pressed)
 }
+
+test "the help explains taking a drop out, its keys and the hints" {
+  tab = open_tab("/")
+  tab.click("How to play")
+  for words in ["Press any drop in the tray", "Take out drop 5", "It starts from your drops"] {
+    expect tab.has_text(css(".help"), words)
+  }
+}
