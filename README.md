@@ -45,7 +45,8 @@ from your drops, and either loads the next one to pour or marks one to take out 
   drops that make the colors win, once the last piece has landed.
 - A win earns three stars, less one for the spare drop and one for any hints, however many and of
   either kind. Undo and taking a drop out are free. Starting over doesn't forget that you took a
-  hint, and nor does Undo or taking a drop out, but playing again or reopening the puzzle does.
+  hint, and nor does Undo, taking a drop out, or leaving and coming back to the same attempt, even
+  with an empty tray. Playing again forgets it, as does leaving a win or a friend's puzzle.
 - Play again leaves a puzzle just as it first opens, with fresh cups, no hints, nothing for Undo to
   bring back, and 8 units of lemon at mark 28. If you remember a hint's answer and set it up again,
   you earn three stars.
@@ -87,12 +88,26 @@ from your drops, and either loads the next one to pour or marks one to take out 
   sound, though a win still has its fanfare.
 - The letter keys go by the letter that's typed, so they don't work on a layout such as Cyrillic.
   Each has a button that does.
-- Your browser keeps your best stars, your own board and whether the sound is on. It doesn't keep the
-  stars for a friend's puzzle, or an unfinished attempt. A reload or another screen loses that, even
-  if the winning drop is in the air.
+- Your browser keeps your best stars, your own board, whether the sound is on, and one unfinished
+  attempt for each recipe and for today's special. It keeps nothing for a friend's puzzle. A new
+  day's special starts with fresh cups, and opening it discards the attempts at earlier ones.
+- An attempt is your drops, in their order, and whether you've taken a hint. However you open the
+  puzzle again, they're there, already landed. The dropper has 8 units of lemon at mark 28, no hint
+  is showing, and there are no cleared drops to bring back. With one tab and room to save, leaving and
+  coming back never adds, loses or reorders a drop. One puzzle's drops never show up in another.
+- A drop that's in the air when you leave counts as poured. If it makes the colors, the win is there
+  when you come back, and its stars are saved then. A puzzle always opens without a sound, so that
+  win has no fanfare. If you leave while a win is showing, the puzzle next opens with fresh cups.
+- With one puzzle open in two tabs, each goes on with its own drops, and the puzzle next opens with the
+  attempt that changed last. An attempt changes when its drops do, at its first hint, and when it
+  wins. Opening it or leaving it is no change. Tabs on different puzzles don't affect each other.
 - If its storage is full, the page says so, and carries on. Stars that didn't fit are tried again at
   the next win, and when you leave the tab, and they're lost if there's still no room as it closes.
   Your own board is tried again at its next change, unless another tab has saved one meanwhile.
+  An attempt that didn't fit lasts for the visit, and is tried again at its next change and when you
+  leave the tab. It gives way to one that another tab has saved for that puzzle meanwhile.
+- A saved attempt that makes no sense, such as one with more drops than its puzzle allows, opens as
+  fresh cups. The other attempts are kept.
 - If a saved result makes no sense, the others are kept. If the saved text is no longer JSON, or has
   no list of results, the book starts afresh, and the next win sets that text aside.
 
