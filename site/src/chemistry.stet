@@ -1,6 +1,9 @@
 // The kitchen's chemistry: two liquids, and what they do to a cup of red cabbage juice.
+import json { Json }
 
 pub type Liquid = lemon | soda
+
+pub Liquid is Json
 
 // The colors of the juice, from the most acidic to the least.
 pub type Shade = pink | magenta | purple | blue | green

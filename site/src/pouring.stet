@@ -1,4 +1,6 @@
 // Pours drops through a pegboard into the row of cups, and limits how many may be poured.
+import json { Json }
+
 import ./chemistry { Cup, Liquid }
 import ./falling { Course, Piece, Place, cup_count }
 import ./pegboard { Pegboard }
@@ -13,6 +15,8 @@ pub type Mark = Int where first_mark <= it <= last_mark
 
 // One squeeze of the dropper.
 pub data Drop { liquid: Liquid, units: Units, mark: Mark }
+
+pub Drop is Json
 
 pub fn Drop.x(self) -> Int { @mark * mark_spacing }
 
