@@ -12,6 +12,7 @@ import ./puzzles { Puzzle }
 import ./recipes { Recipe, book }
 import ./saved
 import ./scores
+import ./shelf
 import ./speaker { Speaker, WebAudio }
 import ./special
 import ./workshop { Workshop }
@@ -20,7 +21,7 @@ with Speaker = WebAudio {}
 
 const config = site.Config { base: "./" }
 
-// These cover every handler and task, including any that's added later. Only four functions write
+// These cover every handler and task, including any that's added later. Only these functions write
 // to the browser's storage. Stars are recorded only by the one that takes a Win, and only in a
 // game. They're merged only by the one that tries a failed save again.
 claim never uses Storage.set except [
@@ -28,6 +29,7 @@ claim never uses Storage.set except [
   scores.save_again,
   saved.toggle_sound,
   saved.keep_draft,
+  shelf.keep,
 ]
 
 claim never uses Progress.record except [scores.record_win]

@@ -7,9 +7,14 @@ import ./puzzles { Puzzle }
 // The hint is kept with the drops, or a reload would win its star back.
 pub data Attempt { drops: List<Drop>, was_hinted: Bool }
 
-pub Attempt is Json
+pub Attempt is Json { is_saved = true }
 
 pub const fresh = Attempt { drops: [], was_hinted: false }
+
+// The text to keep. A fresh attempt has none, so it can be saved even when storage is full.
+pub fn Attempt.to_saved(self) -> Text? {
+  if self == fresh { none } else { json.encode(self) }
+}
 
 // Reads what the browser kept. If there's nothing, or it makes no sense, the attempt is a fresh
 // one.
@@ -36,7 +41,22 @@ pub fn Attempt.pours(self, puzzle: Puzzle) -> Pours {
 pub proof fn coming_back_changes_nothing(puzzle: Puzzle, pours: Pours, was_hinted: Bool) {
   require pours.allowed == puzzle.fresh_pours().allowed
 
-  spec saved = json.encode(Attempt { drops: pours.drops, was_hinted })
+  spec saved = Attempt { drops: pours.drops, was_hinted }.to_saved()
   claim Attempt.from_saved(saved, puzzle).pours(puzzle) == pours
   claim Attempt.from_saved(saved, puzzle).was_hinted == was_hinted
+}
+
+const key_prefix = "pink-purple-green.attempt."
+
+// Each puzzle's attempt has a key of its own, so that neither damage to another nor a tab on
+// another can touch it. `name` is the one that the puzzle's stars are saved under.
+pub fn key_for(name: Str) -> Text {
+  claim result.starts_with(key_prefix)
+
+  "{key_prefix}{name}"
+}
+
+pub proof fn no_two_puzzles_share_a_key(name: Str, other: Str) {
+  require name != other
+  claim key_for(name) != key_for(other)
 }

@@ -7,7 +7,7 @@ test "an attempt is read from the text that's kept for it" {
   text = `{"drops":[{"liquid":"soda","units":12,"mark":3},{"liquid":"lemon","units":1,"mark":67}],"was_hinted":true}`
   attempt = Attempt.from_saved(text, first_puzzle)
   expect attempt == Attempt { drops: [soda(12, 3), lemon(1, 67)], was_hinted: true }
-  expect json.encode(attempt) == text and attempt.pours(first_puzzle).left() == 0
+  expect attempt.to_saved() == text and attempt.pours(first_puzzle).left() == 0
 }
 
 test "text that isn't an attempt gives a fresh one" {

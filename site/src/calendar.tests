@@ -1,5 +1,5 @@
 // Plays generated visits to the special over several days. Asking for it must give that day's, and
-// nothing else may take away a board that's in use.
+// nothing else may take away a board that's in use, or its drops.
 import test_tabs { css, open_tab, wait }
 
 import ./playing { QuietSpeaker }
@@ -41,7 +41,7 @@ test "the special is that of the day on which it was last asked for" (steps: Ste
     }
 
     day = 1 + hour / 24
-    if step is not :wait_ten_hours | :pour and (step != :press_link or day != shown_day) {
+    if step is not :wait_ten_hours | :pour and day != shown_day {
       shown_day = day
       poured = 0
     }

@@ -74,7 +74,8 @@ test "a drop that was cleared in midair comes back landed, and its hint still co
   wait(300ms)
   tab.click("Start over")
   wait(3s)
-  expect balances(tab) == fresh and tab.stored_keys(:local).is_empty()
+  expect balances(tab) == fresh
+  expect tab.stored_keys(:local) == ["pink-purple-green.attempt.Half and half"]
 
   tab.click("Undo")
   expect balances(tab) == "0 0 +5 +5 0 0 0" and tab.count(css(".victory .earned")) == 2

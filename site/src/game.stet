@@ -1,4 +1,5 @@
 // Plays one puzzle.
+import ./attempts { Attempt }
 import ./card { Card }
 import ./controls { Controls }
 import ./falling { cup_count }
@@ -11,18 +12,23 @@ import ./pouring { Pours }
 import ./puzzles { Puzzle, Win }
 import ./recipes { Recipe }
 import ./scores
+import ./shelf
 import ./sounds
 import ./stage { Picture }
 import ./tray { Tray }
 import ./victory { Victory }
 import ./wording
 
-// `saved_as` is the name under which a win is remembered, if it's to be. `children` is the way on,
-// which is shown after a win.
+// `saved_as` is the name under which a win and an unfinished attempt are remembered, if they're to
+// be. `children` is the way on, which is shown after a win.
 pub view Game(series: Str, recipe: Recipe, saved_as: Text?, children: view()) {
-  var pours = recipe.puzzle.fresh_pours()
+  var opened = saved_as.map(name => shelf.open(name, recipe.puzzle)) else attempts.fresh
+  var pours = @opened.pours(recipe.puzzle)
   var hint: Hint? = none
-  var was_hinted = false
+  var was_hinted = @opened.was_hinted
+
+  // A puzzle opens without a sound, even if it opens on a win.
+  var is_as_opened = true
 
   live puzzle = recipe.puzzle
   live bench = workbench(@puzzle.board, @pours, @puzzle.pattern, on.change: keep_pours(value))
@@ -34,28 +40,47 @@ pub view Game(series: Str, recipe: Recipe, saved_as: Text?, children: view()) {
     restart on @win
 
     if @win is some(win) {
-      if saved_as is some(name) { scores.record_win(name, win) }
-      sounds.play_win(win.stars)
+      if saved_as is some(name) {
+        // The attempt goes first, which may make room for the stars.
+        shelf.keep(name, attempts.fresh)
+        scores.record_win(name, win)
+      }
+
+      if not @is_as_opened { sounds.play_win(win.stars) }
     }
   }
 
-  // A hint is only good for the drops that it was given for.
+  // Call this only for a change, since it replaces whatever another tab has saved.
+  fn keep_attempt() {
+    name = saved_as else return
+    shelf.keep(name, Attempt { drops: @pours.drops, was_hinted: @was_hinted })
+  }
+
   fn keep_pours(pours: Pours) {
-    if pours != @pours { @hint = none }
+    if pours == @pours { return }
     @pours = pours
+    @is_as_opened = false
+    keep_attempt()
+
+    // A hint is only good for the drops that it was given for.
+    @hint = none
   }
 
   fn ask_for_hint() {
     if @bench.is_falling { return }
     given = hint_for(@puzzle, @pours.drops) else return
     @hint = given
-    @was_hinted = true
     if given is :pour(drop, _) { @bench.load(drop) }
+    if not @was_hinted {
+      @was_hinted = true
+      keep_attempt()
+    }
   }
 
   fn replay() {
-    @bench.reset()
+    // The hint is forgotten first, since emptying the cups saves the attempt.
     @was_hinted = false
+    @bench.reset()
     Window.focus("picture")
   }
 

@@ -1,19 +1,12 @@
 import test_tabs { BrowserTab, css, open_tab, wait }
 
 import ./playing {
-  QuietSpeaker, ask, balances, forecast, hint, lemon, load, loaded, pour, soda, tray_drop,
+  QuietSpeaker, ask, balances, forecast, hint, lemon, load, loaded, open_slowly, pour, soda, stars,
+  tray_drop,
 }
 import ./speaker { Speaker }
 
 with test_tabs, Speaker = QuietSpeaker {}
-
-fn open_slowly(address: Str) -> BrowserTab {
-  tab = open_tab(address)
-  tab.set_frame_rate(2)
-  tab
-}
-
-fn stars(tab: BrowserTab) -> Int { tab.count(css(".victory .earned")) }
 
 // Asks, expects to be given this drop, and pours it.
 fn follow(tab: BrowserTab, drop: Str, to_go: Int) {

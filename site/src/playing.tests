@@ -1,5 +1,5 @@
 // Steps and questions that the page's tests share.
-import test_tabs { BrowserTab, css, wait }
+import test_tabs { BrowserTab, css, open_tab, wait }
 
 import ./pouring { Drop }
 import ./speaker { Speaker, Tone }
@@ -74,6 +74,18 @@ pub fn hold(tab: BrowserTab, key: Str, repeats: Int, gap: Duration) {
 }
 
 pub fn poured(tab: BrowserTab) -> Text { tab.texts(css(".tray .poured b")).join(" ") }
+
+// Each drop in the tray with its mark, such as "+8 at 28".
+pub fn tray(tab: BrowserTab) -> List<Text> { tab.texts(css(".tray .poured")) }
+
+// The stars of the win that's showing, or 0.
+pub fn stars(tab: BrowserTab) -> Int { tab.count(css(".victory .earned")) }
+
+pub fn open_slowly(address: Str) -> BrowserTab {
+  tab = open_tab(address)
+  tab.set_frame_rate(2)
+  tab
+}
 
 // The button for a drop in the tray, counting from 1.
 pub fn tray_drop(number: Int) -> Text { css(".tray li:nth-child({number}) button") }

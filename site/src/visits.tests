@@ -28,6 +28,7 @@ type Step =
   | hint
   | play_again
   | reload
+  | look_away
 
 type Steps = List<Step> where it.size <= 12
 
@@ -100,9 +101,19 @@ fn take_step(tab: BrowserTab, edit model: Model, step: Step) {
       tab.click("Play again")
       model = Model { best: model.best }
     }
-    :reload => {
-      tab.reload()
-      model = Model { best: model.best }
+    :reload | :look_away => {
+      if step == :reload {
+        tab.reload()
+      } else {
+        tab.click("Make your own")
+        tab.back()
+      }
+
+      model = if is_won {
+        Model { best: model.best }
+      } else {
+        Model { poured: model.poured, was_hinted: model.was_hinted, best: model.best }
+      }
     }
   }
 
@@ -142,8 +153,26 @@ test "whatever is pressed, the cups and the saved stars are as a plain model say
 test "a winning drop that's stopped in midair saves nothing" {
   expect_page_follows_model([
     :let_go(:enough),
-    each(Step.undo, :take_out(1), :start_over, :reload),
+    each(Step.undo, :take_out(1), :start_over),
     :land,
+    :reload,
+  ])
+}
+
+test "a winning drop that's left in midair is a win on coming back, with its hint counted" {
+  leave = each(Step.reload, :look_away)
+  start: List<Step> = each([], [:hint], [:hint, leave], [:pour(:half), :hint, :start_over, leave])
+  expect_page_follows_model(start + [Step.let_go(:enough), leave, leave, :pour(:enough)])
+}
+
+test "an attempt that goes on after its win is kept again" {
+  expect_page_follows_model([
+    :hint,
+    :pour(:half),
+    :pour(:half),
+    each(Step.undo, :take_out(1), :start_over),
+    :reload,
+    :pour(:enough),
   ])
 }
 

@@ -1,0 +1,133 @@
+// Leaving a puzzle, and coming back to it.
+import clock { FakeClock }
+import test_tabs { BrowserTab, css, open_tab, wait }
+
+import ./playing {
+  QuietSpeaker, ask, balances, hint, lemon, load, loaded, open_slowly, pour, soda, stars, tray,
+}
+import ./speaker { Speaker }
+
+with test_tabs, Speaker = QuietSpeaker {}
+
+const fresh_cups = "0 0 0 0 0 0 0"
+
+fn open_from_book(tab: BrowserTab, number: Int) {
+  tab.click("Recipes")
+  tab.click(css("dialog a[href='?recipe={number}']"))
+}
+
+fn stars_in_book(tab: BrowserTab, number: Int) -> Int {
+  tab.click("Recipes")
+  earned = tab.count(css("dialog a[href='?recipe={number}'] .earned"))
+  tab.click("Close")
+  earned
+}
+
+test "a reload brings the drops back landed and silent, until they've won" {
+  tab = open_slowly("/?recipe=18")
+  pour(tab, [lemon(10, 12), soda(11, 41), lemon(12, 56)])
+  tones = Speaker.play.calls.size
+  tab.reload()
+  expect tray(tab) == ["+10 at 12", "−11 at 41", "+12 at 56"]
+  expect balances(tab) == "+6 0 +4 −6 +4 −4 +7"
+  expect tab.texts(css(".verdict")) == ["6 of 7 match, with 2 drops left."]
+  wait(3s)
+  expect Speaker.play.calls.size == tones
+
+  pour(tab, [soda(10, 26)])
+  expect stars(tab) == 3 and Speaker.play.calls.size >= tones + 4
+  tab.reload()
+  expect balances(tab) == fresh_cups and stars_in_book(tab, 18) == 3
+}
+
+test "each recipe has its own attempt, and the dropper opens as it always does" {
+  tab = open_slowly("/?recipe=13")
+  pour(tab, [soda(12, 12)])
+  open_from_book(tab, 9)
+  expect balances(tab) == fresh_cups
+  pour(tab, [lemon(10, 17)])
+  tab.back()
+  expect balances(tab) == "−7 −2 −3 0 0 0 0" and loaded(tab) == lemon(8, 28)
+  open_from_book(tab, 9)
+  expect balances(tab) == "+2 +5 +2 +1 0 0 0"
+}
+
+test "a drop that's taken out stays out, and cleared drops can't be brought back after a reload" {
+  tab = open_slowly("/?recipe=9")
+  pour(tab, [lemon(10, 17), soda(10, 54)])
+  tab.press("1")
+  tab.reload()
+  expect tray(tab) == ["−10 at 54"] and balances(tab) == "0 0 0 −1 −1 −4 −4"
+  tab.click("Start over")
+  tab.reload()
+  expect balances(tab) == fresh_cups and tab.is_disabled("Undo")
+}
+
+test "a full tray comes back full, and Undo takes back its last drop" {
+  tab = open_slowly("/?recipe=5")
+  pour(tab, [lemon(9, 20), lemon(8, 20), lemon(4, 60)])
+  tab.reload()
+  expect balances(tab) == "0 +8 +9 0 0 +4 0" and tab.is_disabled("No drops left")
+  tab.click("Undo")
+  expect balances(tab) == "0 +8 +9 0 0 0 0" and loaded(tab) == lemon(4, 60)
+}
+
+test "a winning drop that was left in the air wins on coming back, silently, and just once" {
+  tab = open_slowly("/?recipe=5")
+  pour(tab, [lemon(8, 20)])
+  load(tab, soda(8, 50))
+  tab.click("Drop")
+  tab.click("Make your own")
+  wait(3s)
+  expect tray(tab).is_empty() and stars_in_book(tab, 5) == 0
+
+  tones = Speaker.play.calls.size
+  open_from_book(tab, 5)
+  expect balances(tab) == "0 +4 +4 0 −4 −4 0" and stars(tab) == 3 and stars_in_book(tab, 5) == 3
+  expect Speaker.play.calls.size == tones
+  tab.reload()
+  expect balances(tab) == fresh_cups and stars_in_book(tab, 5) == 3
+}
+
+// The clock starts at noon UTC on January 9, 2027.
+test "the special is kept for its day" with Clock = FakeClock { ms: 1_799_496_000_000 } {
+  tab = open_slowly("/?special")
+  pour(tab, [lemon(12, 34)])
+  tab.reload()
+  expect tab.is_visible("January 9") and balances(tab) == "0 0 0 +12 0 0 0"
+  wait(24h)
+  if each(true, false) { tab.reload() } else { tab.click("Today's special") }
+  expect tab.is_visible("January 10") and balances(tab) == fresh_cups
+}
+
+test "two tabs go on with their own drops, and a third opens with those that changed last" {
+  (first, second) = (open_slowly("/?recipe=13"), open_slowly("/?recipe=13"))
+  pour(first, [soda(12, 12)])
+  pour(second, [soda(9, 56)])
+  expect balances(first) == "−7 −2 −3 0 0 0 0" and balances(second) == "0 0 0 0 −2 −1 −6"
+  expect tray(open_tab("/?recipe=13")) == ["−9 at 56"]
+}
+
+test "a friend's puzzle keeps nothing" {
+  tab = open_slowly("/?puzzle=0020005000a80154000004000205000205010241010241")
+  pour(tab, [lemon(5, 5)])
+  ask(tab)
+  expect balances(tab) == "+5 0 0 0 0 0 0" and tab.stored_keys(:local).is_empty()
+  tab.reload()
+  expect balances(tab) == fresh_cups and tab.is_visible("Hint (costs a star)")
+}
+
+test "a hint still costs its star after a reload, but not after leaving the win" {
+  tab = open_slowly("/?recipe=5")
+  pour(tab, [lemon(8, 20)])
+  ask(tab)
+  tab.reload()
+  expect hint(tab) == "" and loaded(tab) == lemon(8, 28) and tab.is_visible("Another hint")
+  pour(tab, [soda(8, 50)])
+  expect stars(tab) == 2
+
+  if each(true, false) { tab.click("Play again") }
+  tab.reload()
+  pour(tab, [lemon(8, 20), soda(8, 50)])
+  expect stars(tab) == 3
+}
