@@ -29,7 +29,8 @@ claim never uses Storage.set except [
   scores.save_again,
   saved.toggle_sound,
   saved.keep_draft,
-  shelf.keep,
+  shelf.write,
+  shelf.hold,
 ]
 
 claim never uses Progress.record except [scores.record_win]

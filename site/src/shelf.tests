@@ -1,6 +1,6 @@
 // Leaving a puzzle, and coming back to it.
 import clock { FakeClock }
-import test_tabs { BrowserTab, css, open_tab, wait }
+import test_tabs { BrowserTab, css, open_tab, role, wait }
 
 import ./playing {
   QuietSpeaker, ask, balances, hint, lemon, load, loaded, open_slowly, pour, soda, stars, tray,
@@ -130,4 +130,82 @@ test "a hint still costs its star after a reload, but not after leaving the win"
   tab.reload()
   pour(tab, [lemon(8, 20), soda(8, 50)])
   expect stars(tab) == 3
+}
+
+test "a damaged attempt opens as fresh cups, and costs the others nothing" {
+  tab = open_slowly("/?recipe=13")
+  pour(tab, [soda(12, 12)])
+  open_from_book(tab, 1)
+  drop = `{"liquid":"lemon","units":4,"mark":25}`
+  too_many = `{"was_hinted":false,"drops":[` + "{drop},{drop},{drop}]\}"
+  tab.store(:local, "pink-purple-green.attempt.Half and half", each("soup", `{"drops":[`, too_many))
+  tab.reload()
+  expect balances(tab) == fresh_cups and tab.is_disabled("Undo")
+
+  pour(tab, [soda(3, 5)])
+  tab.reload()
+  expect tray(tab) == ["−3 at 5"]
+  open_from_book(tab, 13)
+  expect tray(tab) == ["−12 at 12"]
+}
+
+const not_saved = "Your changes couldn't be saved on this device."
+
+test "with full storage, the player is told, and the attempt lasts for the visit" {
+  tab = open_slowly("/?recipe=13")
+  pour(tab, [soda(12, 12)])
+  tab.set_storage_full(true)
+  open_from_book(tab, 9)
+  tab.back()
+  expect not tab.is_visible(not_saved)
+
+  pour(tab, [soda(9, 56)])
+  expect tab.is_visible(not_saved)
+  open_from_book(tab, 9)
+  expect balances(tab) == fresh_cups
+  tab.back()
+  expect tray(tab) == ["−12 at 12", "−9 at 56"]
+  tab.reload()
+  expect tray(tab) == ["−12 at 12"]
+}
+
+test "an attempt that didn't fit is saved once there's room, by any change or on leaving" {
+  tab = open_slowly("/?recipe=13")
+  tab.set_storage_full(true)
+  pour(tab, [soda(12, 12)])
+  open_from_book(tab, 9)
+  tab.set_storage_full(false)
+  match each("pour", "hide", "reload") {
+    "pour" => pour(tab, [lemon(10, 17)])
+    "hide" => tab.hide()
+    else => tab.reload()
+  }
+
+  expect not tab.is_visible(not_saved) and tray(open_tab("/?recipe=13")) == ["−12 at 12"]
+}
+
+test "an attempt that didn't fit gives way to another tab's later one" {
+  (first, second) = (open_slowly("/?recipe=13"), open_slowly("/?recipe=13"))
+  first.set_storage_full(true)
+  pour(first, [soda(12, 12)])
+  first.set_storage_full(false)
+  pour(second, [soda(9, 56)])
+  if each(true, false) {
+    first.reload()
+  } else {
+    open_from_book(first, 9)
+    first.back()
+  }
+
+  expect tray(first) == ["−9 at 56"]
+}
+
+test "a win ends its attempt even when storage is full, and one notice says that it's full" {
+  tab = open_slowly("/?recipe=5")
+  pour(tab, [lemon(8, 20)])
+  tab.set_storage_full(true)
+  pour(tab, [soda(8, 50)])
+  expect stars(tab) == 3 and tab.texts(role(:alert)) == ["{not_saved} Dismiss"]
+  tab.reload()
+  expect balances(tab) == fresh_cups
 }
