@@ -82,11 +82,17 @@ view TodaysSpecial() {
 
   task check_date { calendar.look_again() }
 
+  task tidy_up {
+    restart on @today
+
+    shelf.discard_specials_before(@today)
+  }
+
   <Game
     key={@today}
     series="{time.month_names[@today.month - 1]} {@today.day}"
     recipe={@recipe}
-    saved_as="Special of {@today}"
+    saved_as={special.name_for(@today)}
   >
     <WayOn to={way_back()} label="Back to the book"/>
   </Game>

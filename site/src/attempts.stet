@@ -46,7 +46,7 @@ pub proof fn coming_back_changes_nothing(puzzle: Puzzle, pours: Pours, was_hinte
   claim Attempt.from_saved(saved, puzzle).was_hinted == was_hinted
 }
 
-const key_prefix = "pink-purple-green.attempt."
+pub const key_prefix = "pink-purple-green.attempt."
 
 // Each puzzle's attempt has a key of its own, so that neither damage to another nor a tab on
 // another can touch it. `name` is the one that the puzzle's stars are saved under.

@@ -2,9 +2,11 @@
 // goes on with its own drops.
 import json { Json }
 import storage
+import time { Date }
 
 import ./attempts { Attempt, key_for }
 import ./puzzles { Puzzle }
+import ./special
 
 // The new text for a puzzle's attempt, and the text that was saved when the change was made.
 data Change { name: Text, text: Text?, replaces: Text? }
@@ -54,6 +56,13 @@ fn write(name: Str, text: Text?) -> Bool {
 
 fn hold(waiting: List<Change>) {
   if waiting != @waiting_slot.value or @waiting_slot.has_failed { @waiting_slot.set(waiting) }
+}
+
+pub fn discard_specials_before(day: Date) {
+  for key in Storage.keys(:local) {
+    name = key.strip_prefix(attempts.key_prefix) else continue
+    if special.date_of(name) is some(date) and date < day { _ = write(name, none) }
+  }
 }
 
 // Attempts that didn't fit get another chance whenever the player leaves, or comes back.

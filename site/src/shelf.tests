@@ -209,3 +209,36 @@ test "a win ends its attempt even when storage is full, and one notice says that
   tab.reload()
   expect balances(tab) == fresh_cups
 }
+
+test "a tab on yesterday's special doesn't disturb today's attempt" {
+  yesterday = open_slowly("/?special")
+  pour(yesterday, [lemon(1, 28)])
+  wait(24h)
+  today = open_slowly("/?special")
+  pour(today, [soda(2, 28)])
+  pour(yesterday, [lemon(3, 28)])
+  expect tray(yesterday) == ["+1 at 28", "+3 at 28"]
+  for tab in [today, yesterday] {
+    tab.reload()
+    expect tab.is_visible("March 2") and tray(tab) == ["−2 at 28"]
+  }
+}
+
+test "opening the special discards the attempts at earlier ones, and nothing else" {
+  tab = open_slowly("/?recipe=1")
+  pour(tab, [lemon(8, 30)])
+  for number in [15, 16] {
+    open_from_book(tab, number)
+    pour(tab, [lemon(1, 28)])
+  }
+
+  others = tab.stored_keys(:local)
+  expect others.size == 3
+  for day in 1..=3 {
+    tab.click("Today's special")
+    pour(tab, [lemon(day, 28)])
+    expect tab.stored_keys(:local)
+      == (others + ["pink-purple-green.attempt.Special of 2027-03-0{day}"]).sorted()
+    wait(24h)
+  }
+}

@@ -10,6 +10,14 @@ import ./pouring { Drop }
 import ./puzzles { Puzzle }
 import ./splitting
 
+const name_prefix = "Special of "
+
+// The name that a special's stars and attempt are saved under.
+pub fn name_for(date: Date) -> Text { "{name_prefix}{date}" }
+
+// This is none if the name isn't a special's.
+pub fn date_of(name: Str) -> Date? { Date.parse(try name.strip_prefix(name_prefix)) }
+
 pub fn puzzle_for(date: Date) -> Puzzle {
   // It's colorful: it asks for at least four colors, and leaves at most one cup purple.
   claim Set.of(result.pattern).size >= 4

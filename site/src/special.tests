@@ -4,6 +4,7 @@ import test_tabs { css, open_blank_tab, open_tab, wait }
 
 import ./playing { QuietSpeaker, lemon, pour, soda }
 import ./speaker { Speaker }
+import ./recipes
 
 fn day(text: Str) -> Date { Date.parse(text) else panic("that isn't a date") }
 
@@ -13,6 +14,12 @@ test "any date has a special of three drops, on a board that's the same on both 
   puzzle = puzzle_for(date)
   expect puzzle.par() == 3 and puzzle == puzzle_for(date)
   expect puzzle.board.pegs.all(peg => puzzle.board.has_peg(Hole { ..peg, column: 10 - peg.column }))
+}
+
+test "no recipe is saved under another's name, or under a special's" {
+  names = recipes.book.map(recipe => recipe.title)
+  expect Set.of(names).size == names.size and names.all(name => date_of(name) is none)
+  expect date_of(name_for(day("2027-01-09"))) == day("2027-01-09")
 }
 
 // No claim says that the search ends, and a date on which it didn't would hang the page.
