@@ -41,15 +41,27 @@ view Page() {
   // This is fixed when the page opens, or a win would snatch the board away.
   var bookmark = scores.results.first_unmade() else 0
 
+  // Back can wake this page from the browser's cache, with drops that are older than the saved ones.
+  // So each waking opens the puzzle again.
+  var wakings = 0
+
+  task count_wakings {
+    loop {
+      await Window.wait_for(["pagehide"])
+      await Window.wait_for(["pageshow"])
+      @wakings += 1
+    }
+  }
+
   if router.query("special") is not none {
-    <TodaysSpecial/>
+    <TodaysSpecial key={@wakings}/>
   } else if router.query("make") is not none {
     <Workshop/>
   } else if router.query("puzzle") is some(code) {
     <FriendsPuzzle key={code} code={code}/>
   } else {
     index = requested_recipe() else @bookmark
-    <BookRecipe key={index} index={index}/>
+    <BookRecipe key={(index, @wakings)} index={index}/>
   }
 }
 

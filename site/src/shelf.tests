@@ -242,3 +242,15 @@ test "opening the special discards the attempts at earlier ones, and nothing els
     wait(24h)
   }
 }
+
+// A test's browser has no back/forward cache, so this sends the events that one would. The second
+// tab stands for the page that was loaded meanwhile.
+test "a page that Back wakes from the browser's cache opens its puzzle again" {
+  address = each("/?recipe=13", "/?special")
+  tab = open_slowly(address)
+  pour(tab, [soda(12, 12)])
+  tab.fire_event(css(".kitchen"), "pagehide")
+  pour(open_slowly(address), [soda(9, 56)])
+  tab.fire_event(css(".kitchen"), "pageshow")
+  expect tray(tab) == ["−12 at 12", "−9 at 56"] and loaded(tab) == lemon(8, 28)
+}
