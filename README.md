@@ -23,6 +23,8 @@ The tray shows the size and mark of each drop that you've poured. To repair an a
 them, and it goes back in the dropper while the others stay. If you're stuck, press **Hint**. It starts
 from your drops, and either loads the next one to pour or marks one to take out with a cross.
 
+You can leave a recipe or today's special and carry on later, since your browser keeps the attempt.
+
 - **Recipes** is a book of 18 puzzles, which can be played in any order.
 - **Today's special** is a new puzzle each day, by your own calendar. A date keeps its puzzle in
   every version, since its stars are saved under that date. A board that's open stays put at
@@ -104,8 +106,8 @@ from your drops, and either loads the next one to pour or marks one to take out 
 - If its storage is full, the page says so, and carries on. Stars that didn't fit are tried again at
   the next win, and when you leave the tab, and they're lost if there's still no room as it closes.
   Your own board is tried again at its next change, unless another tab has saved one meanwhile.
-  An attempt that didn't fit lasts for the visit, and is tried again at its next change and when you
-  leave the tab. It gives way to one that another tab has saved for that puzzle meanwhile.
+  An attempt that didn't fit lasts for the visit, and is tried again whenever an attempt changes and
+  when you leave the tab. It gives way to one that another tab has saved for that puzzle meanwhile.
 - A saved attempt that makes no sense, such as one with more drops than its puzzle allows, opens as
   fresh cups. The other attempts are kept.
 - If a saved result makes no sense, the others are kept. If the saved text is no longer JSON, or has
@@ -156,11 +158,19 @@ each size reaches, which are only tested.
 - **Stars are recorded only for a win,** by any handler, including one that's added later. Recording
   takes a `Win`, which holds a puzzle and drops that solve it. It never lowers a recipe's stars, or
   changes another's, and merging two tabs' stars keeps the better of each. The compiler checks that
-  only a game records a win, and that just four functions write to storage: two for the stars, and
-  one each for the sound and the draft, which can't name the stars' slot. That the stars are read
-  correctly, and that what's written is the result of that recording or merging, is only tested. So
-  is that a game passes the player's own drops and hints, under the right name, once the last piece
-  has landed. Stars that were written into storage by hand are believed.
+  only a game records a win, and that just six functions write to storage: two for the stars, two for
+  attempts, and one each for the sound and the draft. The last four can't name the stars' slot. That
+  the stars are read correctly, and that what's written is the result of that recording or merging,
+  is only tested. So is that a game passes the player's own drops and hints, under the right name,
+  once the last piece has landed. Stars or attempts that were written into storage by hand are
+  believed.
+- **A saved attempt reads back as it was.** Any tray that a puzzle allows, turned into saved text and
+  read again, has the same drops in the same order, and remembers any hint. Whatever the text, it's
+  read whole or as fresh cups, and never with more drops than are allowed. That the page saves each
+  change, and reads it as the puzzle opens, is only tested.
+- **Attempts are kept apart.** Two different names never share a key in storage, and writing an
+  attempt's key can't touch the stars, the draft or the sound. That each puzzle has a name of its own,
+  and that the page uses the right one, is only tested.
 - **A special is colorful.** It asks for at least four colors, and at most one purple cup. It's made
   with three drops and both liquids, and none of those drops falls wholly into one cup. The search
   checks the colors and the cups on every call, and tries again until they're right. That it ends is
@@ -181,6 +191,9 @@ each size reaches, which are only tested.
 - Saving. The tests start with damaged stars, drafts and settings. They also play generated visits,
   and compare the page with a plain model after each step: to the first recipe, to the workshop in
   two tabs, and to two tabs that win while the storage fills and empties.
+- Keeping attempts. Generated visits leave and come back to the first recipe, to the special over
+  several days, and to two recipes in two tabs. Other tests try damaged attempts and full storage.
+  The tests only imitate Back waking a page from the browser's cache, which was also tried by hand.
 - That a hint is the one that the three rules pick, with the right count of drops to go. It's compared
   with a slow model that tries everything, on generated boards up to a par of three, and on boards
   with one peg at a par of four.
@@ -202,11 +215,11 @@ It's all in site/src, where a view's styles and tests are beside it.
 
 | Part | Files |
 |-|-|
-| The rules, with no vars or views | chemistry, splitting, pegboard, falling, pouring, puzzles, progress |
+| The rules, with no vars or views | chemistry, splitting, pegboard, falling, pouring, puzzles, progress, attempts |
 | Choosing a hint | hinting, solver, and its lemmas in proofs/solver |
 | The puzzles | recipes, layouts, special, designs |
 | A fall's curves and timing | flight |
-| The state | kitchen, scores, saved, calendar |
+| The state | kitchen, scores, shelf, saved, calendar |
 | The picture | stage, scenery, dropper, splashes, order |
 | The screens and panels | app, game, workshop, frame, masthead, contents, help, card, controls, tray, hints, victory |
 | Keys, sound and words | keys, sounds, speaker, wording |

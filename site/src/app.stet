@@ -41,8 +41,8 @@ view Page() {
   // This is fixed when the page opens, or a win would snatch the board away.
   var bookmark = scores.results.first_unmade() else 0
 
-  // Back can wake this page from the browser's cache, with drops that are older than the saved ones.
-  // So each waking opens the puzzle again.
+  // Back can wake this page from the browser's cache, with drops that are older than the saved
+  // ones. So each waking opens the puzzle again.
   var wakings = 0
 
   task count_wakings {

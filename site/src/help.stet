@@ -44,7 +44,8 @@ pub view Help(on.close) {
     </ol>
     <p>
       "A win earns three stars, less one for the spare drop and one for any number of hints. Undo"
-      " and taking a drop out are free."
+      " and taking a drop out are free. Your browser keeps your unfinished attempt at each recipe"
+      " and today's special, and remembers if you took a hint."
     </p>
     <shortcuts.Sheet class="wide-only" commands={keys.commands}/>
     <button class="primary" on.click={on.close()}>"Back to the kitchen"</button>

@@ -254,3 +254,9 @@ test "a page that Back wakes from the browser's cache opens its puzzle again" {
   tab.fire_event(css(".kitchen"), "pageshow")
   expect tray(tab) == ["−12 at 12", "−9 at 56"] and loaded(tab) == lemon(8, 28)
 }
+
+test "How to play says that attempts are kept" {
+  tab = open_tab("/")
+  tab.click("How to play")
+  expect tab.has_text(css(".help"), "Your browser keeps your unfinished attempt at each recipe")
+}
