@@ -11,6 +11,12 @@ that are 320 px wide or more, and may overflow a narrower one.
     stet test           # runs the tests
     stet release        # writes the site to site/dist, which can be served from any folder
 
+## An open question
+
+Should a hint still count when you come back to an empty tray? For now it does. It's the same attempt,
+and Start over doesn't forget a hint either. So a reload no longer wins the star back, and three stars
+then take a win and Play again.
+
 ## How to play
 
 Pick a liquid and a size, drag across the board to aim, and press **Drop**. A guide shows where the
