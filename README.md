@@ -121,10 +121,16 @@ You can leave a recipe or today's special and carry on later, since your browser
 
 ## What's proved
 
-These hold for every board and every drop. They're about the rules' code, and not about what the
-page draws. Most are proved for calls that return, which leaves out a panic, such as the one for a
-cup that holds more than 2^56 units. They take as given where each hole is and how far a drop of
-each size reaches, which are only tested.
+These hold for every board and every drop, with three limits that they all share.
+
+- They're about the rules, and not the page. That the page gives the rules the right puzzle, drops
+  and hints at the right moment, and then shows and saves their answers, is only tested.
+- Most say that an answer is right, and not that one always comes. They don't rule out an error or
+  a hang, except where they say so.
+- They take as given where each hole is, and how near a drop must pass to touch a peg (its reach).
+  Those are only tested.
+
+The proved rules are these.
 
 - **A split keeps the total.** At every peg, the two pieces are whole numbers of units that add up to
   the piece that hit it. A single unit never splits, and anything larger always does.
@@ -147,42 +153,38 @@ each size reaches, which are only tested.
 - **Taking out a drop removes that drop and no other.** The rest keep their order, an empty place
   changes nothing, and as many drops are allowed as before.
 - **The hints always win.** On any puzzle, from any drops that haven't won yet, doing as each hint says
-  comes to an end, in a win within par for two stars. A hint to pour leads to such a win in no more
-  drops than it says. Finding a hint always ends, and never panics unless the stack runs out.
-- **No drop is taken out needlessly.** A hint never says to take one out when a win within par could
-  keep them all, with any liquids, sizes and marks for the rest. Which hint is chosen, of those that
-  would lead to a win, is only tested.
+  ends in a win within par, for two stars. When a hint says how many drops are to go, that many are
+  enough. That the later hints keep to that count is only tested.
+- **A hint says to take out a drop only when one has to go,** because no win within par could keep
+  them all. That it names the right drop, and spares your good ones, is only tested. So is which drop
+  it picks to pour, of those that would lead to a win.
 - **Clearing loses nothing.** Bringing drops back straight after clearing them gives exactly the
   drops that there were. Clearing fresh cups keeps the ones that were cleared before. Drops come back
   only to fresh cups, and never more than are allowed. When the offer ends is only tested.
 - **Pegs keep their distance.** No two are in neighboring holes of a row. A new peg pushes out its
   neighbors and no others, and pulling one out moves no other.
 - **Every puzzle can be won** within its drops, for three stars, and none starts out solved. That
-  covers the book, the special and any link. That the controls can set up those drops is only tested.
+  covers the book, the special and any link that opens. That the controls can set up those drops is
+  only tested.
 - **Drops win just when all seven colors match** and there are no more of them than are allowed. They
   earn three stars, less one for the spare drop and one for any hints.
-- **Stars are recorded only for a win,** by any handler, including one that's added later. Recording
-  takes a `Win`, which holds a puzzle and drops that solve it. It never lowers a recipe's stars, or
-  changes another's, and merging two tabs' stars keeps the better of each. The compiler checks that
-  only a game records a win, and that just six functions write to storage: two for the stars, two for
-  attempts, and one each for the sound and the draft. The last four can't name the stars' slot. That
-  the stars are read correctly, and that what's written is the result of that recording or merging,
-  is only tested. So is that a game passes the player's own drops and hints, under the right name,
-  once the last piece has landed. Stars or attempts that were written into storage by hand are
-  believed.
-- **A saved attempt reads back as it was.** Any tray that a puzzle allows, turned into saved text and
-  read again, has the same drops in the same order, and remembers any hint. Whatever the text, it's
-  read whole or as fresh cups, and never with more drops than are allowed. That the page saves each
-  change, and reads it as the puzzle opens, is only tested.
-- **Attempts are kept apart.** Two different names never share a key in storage, and writing an
-  attempt's key can't touch the stars, the draft or the sound. That each puzzle has a name of its own,
-  and that the page uses the right one, is only tested.
+- **Recording a result takes a win, and never lowers your stars.** It changes no other puzzle's
+  stars, and merging two tabs' stars keeps the better of each.
+- **A saved attempt reads back as it was,** with the same drops in the same order, and remembers any
+  hint. Whatever text is saved, it's read whole or as fresh cups, and never with more drops than the
+  puzzle allows.
+- **Attempts with different names are saved in different places.** That each puzzle has a name of its
+  own is only tested.
+- **Only six named functions write to the browser's storage.** That doesn't prove that what's saved
+  is safe. It's only tested that the stars are read and written correctly, that saving the sound or
+  your own board leaves them alone, and that discarding past specials spares your other attempts.
+  Stars or attempts that were written into storage by hand are believed.
 - **A special is colorful.** It asks for at least four colors, and at most one purple cup. It's made
   with three drops and both liquids, and none of those drops falls wholly into one cup. The search
   checks the colors and the cups on every call, and tries again until they're right. That it ends is
   only tested.
-- **Reading a link's code never panics.** Making a puzzle and judging a win always end, and never
-  panic unless the stack runs out.
+- **No link's code can cause an error as it's read,** however it's damaged. Making a puzzle from it,
+  judging a win and finding a hint always finish, with no error unless the browser runs out of stack.
 
 ## What's only tested
 
