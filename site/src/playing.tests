@@ -81,6 +81,13 @@ pub fn tray(tab: BrowserTab) -> List<Text> { tab.texts(css(".tray .poured")) }
 // The stars of the win that's showing, or 0.
 pub fn stars(tab: BrowserTab) -> Int { tab.count(css(".victory .earned")) }
 
+pub fn book_total(tab: BrowserTab) -> Text {
+  tab.click("Recipes")
+  total = tab.texts(css(".total")).join("")
+  tab.click("Close")
+  total
+}
+
 pub fn open_slowly(address: Str) -> BrowserTab {
   tab = open_tab(address)
   tab.set_frame_rate(2)

@@ -1,6 +1,6 @@
 import test_tabs { BrowserTab, css, open_blank_tab, open_tab, wait }
 
-import ./playing { QuietSpeaker, balances, lemon, load, pour, soda }
+import ./playing { QuietSpeaker, balances, book_total, lemon, load, pour, soda }
 import ./speaker { Speaker }
 
 with test_tabs, Speaker = QuietSpeaker {}
@@ -14,13 +14,6 @@ fn open_with(key: Str, text: Str, address: Str = "/") -> BrowserTab {
   tab.store(:local, key, text)
   tab.visit(address)
   tab
-}
-
-fn book_total(tab: BrowserTab) -> Text {
-  tab.click("Recipes")
-  total = tab.texts(css(".total")).join("")
-  tab.click("Close")
-  total
 }
 
 test "stars from an earlier visit are read, and a special's don't count toward the book" {
