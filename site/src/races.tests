@@ -1,9 +1,9 @@
 // Wins that come at the same moment. A browser has no lock on its storage, so each tab saves before
 // it has heard of the others, and the last write to each key is the one that stays. A test's tabs
 // hear at once, so here each has a browser of its own until `settle`.
-import test_tabs { BrowserTab, open_blank_tab }
+import test_tabs { BrowserTab, css, open_blank_tab }
 
-import ./playing { QuietSpeaker, book_total, lemon, pour, stars }
+import ./playing { QuietSpeaker, ask, book_total, lemon, pour, soda, stars }
 import ./speaker { Speaker }
 
 with test_tabs, Speaker = QuietSpeaker {}
@@ -66,4 +66,54 @@ test "two wins of one recipe at the same moment keep the better" {
   pour(tabs[1], [lemon(1, 30), lemon(10, 30)])
   expect tabs.map(tab => stars(tab)) == [3, 2]
   expect_total_in_either_order(tabs, "3 of 54 stars")
+}
+
+type Recipe = Int where 1 <= it <= 2
+data Play { recipe: Recipe, takes_hint: Bool, uses_spare: Bool }
+type Round = List<Play> where 1 <= it.size <= 3
+type Rounds = List<Round> where 1 <= it.size <= 2
+
+fn Play.win(self, tab: BrowserTab) {
+  if @takes_hint { ask(tab) }
+  pour(tab, match (@recipe, @uses_spare) {
+    (1, false) => [lemon(10, 30)]
+    (1, true) => [lemon(1, 30), lemon(10, 30)]
+    (_, false) => [soda(9, 37)]
+    (_, true) => [soda(4, 35), soda(1, 45)]
+  })
+}
+
+fn expect_book(tab: BrowserTab, best: [Int]) {
+  tab.click("Recipes")
+  expect [1, 2, 3].map(number => tab.count(css("a[href='?recipe={number}'] .earned"))) == best
+}
+
+// The last tab to be opened stands for a visit after the winners have all closed, too soon to hear
+// of each other.
+test "however wins overlap, each recipe keeps the best stars that any tab has shown" (
+  has_older_stars: Bool,
+  rounds: Rounds,
+) {
+  set_time_limit(120s)
+  var contents = Contents(), best = [0; 3]
+  if has_older_stars {
+    contents["pink-purple-green.progress"] = `{"best":{"Half and half":2,"Three ways":1}}`
+    best = [2, 0, 1]
+  }
+
+  for number, round in rounds {
+    var tabs = List<BrowserTab>()
+    for place, play in round {
+      tab = open_apart("round {number}, tab {place}", contents, play.recipe)
+      play.win(tab)
+      expect stars(tab) == 3 - [play.takes_hint, play.uses_spare].count(it => it)
+      best[play.recipe - 1] = max(best[play.recipe - 1], stars(tab))
+      tabs.push(tab)
+    }
+
+    contents = settle(tabs, contents)
+    for tab in tabs { expect_book(tab, best) }
+  }
+
+  expect_book(open_apart("later", contents, 3), best)
 }
