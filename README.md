@@ -109,6 +109,11 @@ You can leave a recipe or today's special and carry on later, since your browser
 - With one puzzle open in two tabs, each goes on with its own drops, and the puzzle next opens with the
   attempt that changed last. An attempt changes when its drops do, at its first hint, and when it
   wins. Opening it or leaving it is no change. Tabs on different puzzles don't affect each other.
+- With room to save, a win in one tab never takes away stars that were earned in another, however
+  close together they come. Two wins of one puzzle keep the better. That's because each result is
+  saved twice: in one list of them all, and as a receipt under a key that no other result uses.
+  A result that's only in the list can still be lost to another win within a few milliseconds. That
+  takes storage too full for its receipt, or a tab that's still running a version without receipts.
 - If its storage is full, the page says so, and carries on. Stars that didn't fit are tried again at
   the next win, and when you leave the tab, and they're lost if there's still no room as it closes.
   Your own board is tried again at its next change, unless another tab has saved one meanwhile.
@@ -116,8 +121,8 @@ You can leave a recipe or today's special and carry on later, since your browser
   when you leave the tab. It gives way to one that another tab has saved for that puzzle meanwhile.
 - A saved attempt that makes no sense, such as one with more drops than its puzzle allows, opens as
   fresh cups. The other attempts are kept.
-- If a saved result makes no sense, the others are kept. If the saved text is no longer JSON, or has
-  no list of results, the book starts afresh, and the next win sets that text aside.
+- If a saved result makes no sense, the others are kept. If the list of results can't be read at all,
+  the book has just the stars that have receipts, and the next win sets that text aside.
 
 ## What's proved
 
@@ -170,12 +175,15 @@ The proved rules are these.
   earn three stars, less one for the spare drop and one for any hints.
 - **Recording a result takes a win, and never lowers your stars.** It changes no other puzzle's
   stars, and merging two tabs' stars keeps the better of each.
+- **A receipt keeps its stars.** Each result has one, and reading the receipts gives a puzzle at
+  least the stars of its best, in any order and whatever the list says. It adds no stars that have no
+  receipt. That a win's receipt is written, and that other tabs hear of it, is only tested.
 - **A saved attempt reads back as it was,** with the same drops in the same order, and remembers any
   hint. Whatever text is saved, it's read whole or as fresh cups, and never with more drops than the
   puzzle allows.
 - **Attempts with different names are saved in different places.** That each puzzle has a name of its
   own is only tested.
-- **Only six named functions write to the browser's storage.** That doesn't prove that what's saved
+- **Only six named functions, and what they call, write to the browser's storage.** That doesn't prove that what's saved
   is safe. It's only tested that the stars are read and written correctly, that saving the sound or
   your own board leaves them alone, and that discarding past specials spares your other attempts.
   Stars or attempts that were written into storage by hand are believed.
@@ -198,7 +206,8 @@ The proved rules are these.
 - That the animation agrees with the rules: each unit is in the air or in a cup at every frame.
 - Saving. The tests start with damaged stars, drafts and settings. They also play generated visits,
   and compare the page with a plain model after each step: to the first recipe, to the workshop in
-  two tabs, and to two tabs that win while the storage fills and empties.
+  two tabs, to two tabs that win while the storage fills and empties, and to tabs that win before
+  they've heard of each other.
 - Keeping attempts. Generated visits leave and come back to the first recipe, to the special over
   several days, and to two recipes in two tabs. Other tests try damaged attempts and full storage.
   The tests only imitate Back waking a page from the browser's cache, which was also tried by hand.

@@ -60,6 +60,48 @@ pub fn Progress.merge(edit self, other: Progress) {
   }
 }
 
+pub const receipt_prefix = "pink-purple-green.won."
+
+// A receipt is a key in storage whose name holds a whole result. So two tabs write to the same one
+// only if they have the same thing to say.
+fn receipt_for(title: Str, stars: Stars) -> Text { "{receipt_prefix}{stars}.{title}" }
+
+pub fn Progress.receipts(self) -> List<Text> {
+  claim every title, stars in @best { result.has(receipt_for(title, stars)) }
+  claim every key in result { key.starts_with(receipt_prefix) }
+
+  @best.map((title, stars) => receipt_for(title, stars))
+}
+
+// Adds the stars of any receipts that are among these keys.
+pub fn Progress.redeem(edit self, keys: [Text]) {
+  // No receipt is outdone by a worse one, whatever their order.
+  claim every title: Text {
+    every stars: Stars { if keys.has(receipt_for(title, stars)) { @stars_of(title) >= stars } }
+  }
+  // No star is added without one.
+  claim every title, stars in @best {
+    (old @best).get(title) == stars or keys.has(receipt_for(title, stars))
+  }
+
+  for key in keys {
+    (title, stars) = read_receipt(key) else continue
+    if stars > @stars_of(title) { @best[title] = stars }
+  }
+}
+
+fn read_receipt(key: Str) -> (Text, Stars)? {
+  claim if result is some((title, stars)) { key == receipt_for(title, stars) }
+  claim every title: Text {
+    every stars: Stars { if key == receipt_for(title, stars) { result == some((title, stars)) } }
+  }
+
+  rest = try key.strip_prefix(receipt_prefix)
+  if rest.strip_prefix("1.") is some(title) { return (title, 1) }
+  if rest.strip_prefix("2.") is some(title) { return (title, 2) }
+  (try rest.strip_prefix("3."), 3)
+}
+
 pub fn Progress.stars_in_book(self) -> Int { book.sum(recipe => @stars_of(recipe.title)) }
 
 // The position in the book of the first recipe that's still to be made.

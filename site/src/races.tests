@@ -3,7 +3,10 @@
 // hear at once, so here each has a browser of its own until `settle`.
 import test_tabs { BrowserTab, css, open_blank_tab }
 
-import ./playing { QuietSpeaker, ask, book_total, lemon, pour, soda, stars }
+import ./attempts { Attempt, key_for }
+import ./playing { QuietSpeaker, book_total, lemon, pour, soda, stars }
+import ./pouring { Drop }
+import ./recipes { book }
 import ./speaker { Speaker }
 
 with test_tabs, Speaker = QuietSpeaker {}
@@ -68,19 +71,36 @@ test "two wins of one recipe at the same moment keep the better" {
   expect_total_in_either_order(tabs, "3 of 54 stars")
 }
 
+test "two wins that didn't fit, and are tried again at the same moment, both keep their stars" {
+  tabs = [open_apart("first", Map(), 1), open_apart("second", Map(), 7)]
+  for place, tab in tabs {
+    tab.set_storage_full(true)
+    pour(tab, [if place == 0 { lemon(10, 30) } else { lemon(12, 34) }])
+    tab.set_storage_full(false)
+    tab.hide()
+    tab.show()
+  }
+
+  expect_total_in_either_order(tabs, "6 of 54 stars")
+}
+
 type Recipe = Int where 1 <= it <= 2
 data Play { recipe: Recipe, takes_hint: Bool, uses_spare: Bool }
 type Round = List<Play> where 1 <= it.size <= 3
 type Rounds = List<Round> where 1 <= it.size <= 2
 
-fn Play.win(self, tab: BrowserTab) {
-  if @takes_hint { ask(tab) }
-  pour(tab, match (@recipe, @uses_spare) {
+// Opens a tab on a winning drop that was left in the air, which is quicker than pouring it.
+fn Play.win(self, browser: Str, take contents: Contents) -> BrowserTab {
+  drops: List<Drop> = match (@recipe, @uses_spare) {
     (1, false) => [lemon(10, 30)]
     (1, true) => [lemon(1, 30), lemon(10, 30)]
     (_, false) => [soda(9, 37)]
     (_, true) => [soda(4, 35), soda(1, 45)]
-  })
+  }
+
+  attempt = Attempt { drops, was_hinted: @takes_hint }
+  contents[key_for(book[@recipe - 1].title)] = attempt.to_saved() else panic("it's fresh")
+  open_apart(browser, contents, @recipe)
 }
 
 fn expect_book(tab: BrowserTab, best: [Int]) {
@@ -104,8 +124,7 @@ test "however wins overlap, each recipe keeps the best stars that any tab has sh
   for number, round in rounds {
     var tabs = List<BrowserTab>()
     for place, play in round {
-      tab = open_apart("round {number}, tab {place}", contents, play.recipe)
-      play.win(tab)
+      tab = play.win("round {number}, tab {place}", contents)
       expect stars(tab) == 3 - [play.takes_hint, play.uses_spare].count(it => it)
       best[play.recipe - 1] = max(best[play.recipe - 1], stars(tab))
       tabs.push(tab)

@@ -54,6 +54,16 @@ test "a name that's saved twice keeps its better result, and costs the others no
   expect book_total(tab) == "5 of 54 stars"
 }
 
+test "a receipt counts without the list of results, unless it makes no sense" {
+  tab = open_with(progress_key, "soup")
+  for name in ["2.Fountain", "1.Fountain", "4.Gingham", "0.Gingham", "Watermelon", "3.", ""] {
+    tab.store(:local, "pink-purple-green.won.{name}", "1")
+  }
+
+  tab.reload()
+  expect book_total(tab) == "2 of 54 stars"
+}
+
 test "a damaged draft gives way to a fresh board" {
   tab = open_with(draft_key, each("soup", "7", `"00ff"`), address: "/?make")
   expect tab.count(css(".peg")) == 10 and balances(tab) == "0 0 0 0 0 0 0"

@@ -233,7 +233,7 @@ test "opening the special discards the attempts at earlier ones, and nothing els
   }
 
   others = tab.stored_keys(:local)
-  expect others.size == 3
+  expect others.size == 4
   for day in 1..=3 {
     tab.click("Today's special")
     pour(tab, [lemon(day, 28)])
