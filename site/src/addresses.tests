@@ -2,6 +2,7 @@
 import test_tabs { BrowserTab, css }
 
 import ./playing { QuietSpeaker, balances, lemon, open_slowly, pour, tray }
+import ./recipes { book }
 import ./speaker { Speaker }
 
 with test_tabs, Speaker = QuietSpeaker {}
@@ -37,4 +38,55 @@ test "one press of Back leaves the plain address" {
   expect series(tab) == "Recipe 1 of 18"
   tab.back()
   expect series(tab) == "Free play"
+}
+
+// Each of these leaves the choice of a recipe to the page.
+table Vague | address: Str {
+  plain     | "/"
+  shared    | "/?from=a-friend"
+  too_high  | "/?recipe=19"
+  garbled   | "/?recipe=soup"
+}
+
+type Step = open(Vague) | win_elsewhere | choose_from_book | reload | back | forward
+type Steps = List<Step> where it.size <= 6
+
+test "each place in a tab's history goes on showing the recipe that it first showed" (
+  first: Vague,
+  steps: Steps,
+) {
+  set_time_limit(120s)
+  tab = open_slowly(first.address)
+  var history: List<Int> = [1], place = 0, made = 0
+  for at, step in [Step.win_elsewhere] + steps {
+    match step {
+      :win_elsewhere => {
+        made += 1
+        results = book[..made].map(recipe => "\"{recipe.title}\":3").join(",")
+        tab.store(:local, "pink-purple-green.progress", `{"best":{` + results + `}}`)
+      }
+      :open(vague) => {
+        tab.visit(vague.address)
+        history = history[..=place] + [made + 1]
+        place += 1
+      }
+      :choose_from_book => {
+        tab.click("Recipes")
+        tab.click(css("dialog a[href='?recipe={10 + at}']"))
+        history = history[..=place] + [10 + at]
+        place += 1
+      }
+      :reload => tab.reload()
+      :back => if place > 0 {
+        tab.back()
+        place -= 1
+      }
+      :forward => if place + 1 < history.size {
+        tab.forward()
+        place += 1
+      }
+    }
+
+    expect series(tab) == "Recipe {history[place]} of 18"
+  }
 }
