@@ -96,6 +96,9 @@ You can leave a recipe or today's special and carry on later, since your browser
   sound, though a win still has its fanfare.
 - The letter keys go by the letter that's typed, so they don't work on a layout such as Cyrillic.
   Each has a button that does.
+- An address that names no puzzle opens the first recipe that you haven't made, or recipe 1 if you've
+  made them all, and becomes that recipe's address. So a reload, Back or Forward shows the same
+  recipe, and leaving by Back takes no extra press. Reloading the special asks for that day's.
 - Your browser keeps your best stars, your own board, whether the sound is on, and one unfinished
   attempt for each recipe and for today's special. It keeps nothing for a friend's puzzle. A new
   day's special starts with fresh cups, and opening it discards the attempts at earlier ones.
@@ -202,6 +205,7 @@ The proved rules are these.
   every date from 2027 to 2036.
 - That a special is found for every date from 2000 to 2099, and for generated ones. That it's the
   special of the day on which it was asked for, in generated visits over several days.
+- That each place in a tab's history keeps its recipe, in generated visits.
 - That a link brings back the board that was sent.
 - That the animation agrees with the rules: each unit is in the air or in a cup at every frame.
 - Saving. The tests start with damaged stars, drafts and settings. They also play generated visits,

@@ -40,9 +40,6 @@ claim never uses Progress.redeem except [scores.all_results]
 claim never uses scores.record_win except [Game]
 
 view Page() {
-  // This is fixed when the page opens, or a win would snatch the board away.
-  var bookmark = scores.results.first_unmade() else 0
-
   // Back can wake this page from the browser's cache, with drops that are older than the saved
   // ones. So each waking opens the puzzle again.
   var wakings = 0
@@ -61,10 +58,17 @@ view Page() {
     <Workshop/>
   } else if router.query("puzzle") is some(code) {
     <FriendsPuzzle key={code} code={code}/>
-  } else {
-    index = requested_recipe() else @bookmark
+  } else if requested_recipe() is some(index) {
     <BookRecipe key={(index, @wakings)} index={index}/>
+  } else {
+    <Bookmark/>
   }
+}
+
+// An address that names no puzzle gives its place in the history to one that does. So a recipe is
+// shown only at its own address, and no later win can change what a reload or Back finds there.
+view Bookmark() {
+  task turn_to_recipe { router.replace(way_back()) }
 }
 
 fn requested_recipe() -> Int? {

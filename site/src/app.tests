@@ -18,7 +18,7 @@ test "the page opens at the first recipe that hasn't been made" {
   tab = open_tab("/")
   pour(tab, [lemon(8, 30)])
   expect tab.texts(css("h2")) == ["Half and half"]
-  tab.reload()
+  tab.visit("/")
   expect tab.texts(css("hgroup > *")) == ["Recipe 2 of 18", "Just a shaving"]
 }
 
