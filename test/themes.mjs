@@ -43,19 +43,57 @@ async function checkOneStarWin(tab) {
   assert.deepEqual(await shadesOf(tab, "a[href='?recipe=1'] .swatches i"), firstPattern);
 }
 
-async function checkChosenLiquid(tab, { isForced }) {
+// Whatever is in the scope, each row of stars is drawn as its label says, and anything that's named
+// for a cup's color has that color.
+async function checkMeanings(tab, scope) {
+  const read = (selector, name) => tab.run(
+    (selector, name) => [...document.querySelectorAll(selector)].map((it) => it.getAttribute(name)),
+    selector, name,
+  );
+
+  const earned = (await read(`${scope} .stars`, "aria-label")).map((label) => parseInt(label));
+  assert.equal(await starsIn(tab, scope), earned.map((count) => "★".repeat(count).padEnd(3, "☆")).join(""));
+
+  const colored = `${scope} :is(${Object.keys(shades).map((name) => `.${name}`)}):not(svg *)`;
+  const named = (await read(colored, "class")).map((names) => names.split(" ").find((name) => name in shades));
+  assert.notEqual(named.length, 0);
+  assert.deepEqual(await shadesOf(tab, colored), named);
+}
+
+async function checkEveryScreen(tab) {
+  const best = { "Half and half": 3, "Three ways": 1, "Litmus test": 2 };
+  await tab.run((text) => localStorage.setItem("pink-purple-green.progress", text), JSON.stringify({ best }));
+  for (const address of ["?special", "?make", "?puzzle=0000000000100000000001010a1e", "?recipe=9"]) {
+    await tab.visit(address);
+    await checkMeanings(tab, "main");
+  }
+
+  for (const button of ["nav button", "[aria-label='How to play']"]) {
+    await tab.visit("?recipe=9");
+    await tab.click(button);
+    await checkMeanings(tab, "dialog");
+  }
+}
+
+// With forced colors, each button that stays pressed stands out from how it was before.
+async function checkPressedButtons(tab, { isForced }) {
   if (!isForced) return;
-  for (const liquid of ["lemon", "soda"]) {
-    await tab.click(`.bottle.${liquid}`);
-    const [[chosen], [other]] = [await tab.look(`.bottle.${liquid}`), await tab.look(`.bottle:not(.${liquid})`)];
-    assert.ok(contrast(chosen.colors[0], other.colors[0]) >= 3, `${liquid} doesn't stand out`);
+  await tab.visit("?make");
+  const buttons = ".controls [aria-pressed]";
+
+  // The first is pressed to begin with, so it goes last.
+  for (const [at, label] of [...(await tab.texts(buttons)).entries()].reverse()) {
+    const before = (await tab.look(buttons))[at];
+    await tab.run((buttons, at) => document.querySelectorAll(buttons)[at].click(), buttons, at);
+    const after = (await tab.look(buttons))[at];
+    assert.ok(contrast(before.colors[0], after.colors[0]) >= 3, `${label} doesn't stand out`);
   }
 }
 
 await withChromium(async (open) => {
-  for (const check of [checkOneStarWin, checkChosenLiquid]) {
+  for (const check of [checkOneStarWin, checkEveryScreen, checkPressedButtons]) {
     for (const theme of ["light", "dark"].flatMap((scheme) => [false, true].map((isForced) => ({ scheme, isForced })))) {
-      const tab = await open("/?recipe=1");
+      const tab = await open("?recipe=1");
       await tab.setTheme(theme);
       await check(tab, theme).catch((error) => {
         console.error(check.name, theme, error.message);

@@ -23,7 +23,7 @@ async function serve(request, response) {
 export async function withChromium(steps) {
   const server = createServer(serve).listen(0, "127.0.0.1");
   await once(server, "listening");
-  const site = `http://127.0.0.1:${server.address().port}`;
+  const site = `http://127.0.0.1:${server.address().port}/`;
   const profile = await mkdtemp(join(tmpdir(), "chromium-"));
   const chromium = spawn(
     process.env.CHROME_PATH ?? process.env.CHROME ?? "chromium",
@@ -37,9 +37,8 @@ export async function withChromium(steps) {
       const { browserContextId } = await send("Target.createBrowserContext");
       const { targetId } = await send("Target.createTarget", { url: "about:blank", browserContextId });
       const { sessionId } = await send("Target.attachToTarget", { targetId, flatten: true });
-      const tab = new Tab((method, params) => send(method, params, sessionId));
-      await tab.send("Page.navigate", { url: site + address });
-      await tab.until(() => document.querySelector(".kitchen"));
+      const tab = new Tab((method, params) => send(method, params, sessionId), site);
+      await tab.visit(address);
       return tab;
     });
   } finally {
@@ -68,7 +67,14 @@ function connect(chromium) {
 }
 
 class Tab {
-  constructor(send) { this.send = send; }
+  constructor(send, site) { Object.assign(this, { send, site }); }
+
+  // The mark tells the page that's being left from the one that's to come.
+  async visit(address) {
+    await this.run(() => { window.isOld = true; });
+    await this.send("Page.navigate", { url: this.site + address });
+    await this.until(() => !window.isOld && document.querySelector(".kitchen"));
+  }
 
   // Calls a function in the page. Its arguments and its result go as JSON.
   async run(code, ...args) {
