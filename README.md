@@ -8,7 +8,7 @@ that are 320 px wide or more, and may overflow a narrower one.
 
     stet run --watch    # serves it at http://127.0.0.1:8080
     stet prove          # proves the claims
-    stet test           # runs the tests
+    stet test           # runs the tests, and with --scripts those in test/, which drive Chromium
     stet release        # writes the site to site/dist, which can be served from any folder
 
 ## An open question
@@ -94,6 +94,8 @@ You can leave a recipe or today's special and carry on later, since your browser
 - With the sound on, each piece plinks on a peg and plops into a cup. With reduced motion, a drop
   lands at once, with one plop however many cups it reaches. Drops that Undo brings back make no
   sound, though a win still has its fanfare.
+- In every theme, an earned star is solid and an unearned one is an outline. With forced colors, the
+  cups, the tags and the swatches keep their own, and the chosen liquid has the theme's highlight.
 - The letter keys go by the letter that's typed, so they don't work on a layout such as Cyrillic.
   Each has a button that does.
 - An address that names no puzzle opens the first recipe that you haven't made, or recipe 1 if you've
@@ -222,6 +224,8 @@ The proved rules are these.
   but nobody has tried it with a screen reader.
 - That a hint costs its star whatever is cleared or brought back, and that Play again leaves a puzzle
   as it first opens.
+- The stars and colors in light and dark, with forced colors and without, by reading the screen's
+  pixels. Forced colors are Chromium's imitation, and not a real Windows theme.
 - The rest of the page, including that the tray, Undo and Start over call the rules above. Its tests
   win every recipe, read back the cups, the guide and the stars, and try interrupted touches, double
   presses, held keys, Undo in midair and damaged links. They measure the controls' margins at widths

@@ -29,6 +29,9 @@
 .blue { --juice: var(--blue); --on-juice: #fff }
 .green { --juice: var(--green); --on-juice: #04352a }
 
+/* These colors are the puzzle itself, so a contrast theme mustn't replace them. */
+.pink, .magenta, .purple, .blue, .green { forced-color-adjust: none }
+
 .lemon { --liquid: #ffdf4f; --liquid-edge: #c79a00 }
 .soda { --liquid: #d3f3ff; --liquid-edge: #4f9fbe }
 

@@ -20,6 +20,11 @@
 .bottle[aria-pressed="true"] { border-color: var(--liquid-edge); background: var(--liquid); color: #2b2040 }
 .bottle[aria-pressed="true"] :global(svg) { color: inherit }
 
+/* Both liquids are too pale to stand out from a light contrast theme. */
+@media (forced-colors: active) {
+  .bottle[aria-pressed="true"] { border-color: Highlight; background: Highlight; color: HighlightText }
+}
+
 .size { display: grid; grid-template-columns: auto 1fr 4rem; gap: 0.7rem; align-items: center }
 .size input { width: 100%; min-height: 2rem }
 .size b { text-align: end; white-space: nowrap }

@@ -8,10 +8,12 @@ p { text-wrap: balance }
 .onward { display: grid; grid-template-columns: auto 1fr; gap: 0.5rem; width: 100%; margin-top: 0.5rem }
 .onward > :global(*) { height: 3rem; padding-inline: 1.1rem; font-size: 1rem; white-space: normal }
 
-.stars { display: inline-flex; gap: 0.1em; color: var(--edge) }
+/* The fill tells an earned star from an unearned one, since a contrast theme gives both one color. */
+.stars { display: inline-flex; gap: 0.1em; color: var(--muted-foreground) }
 .stars span { display: flex }
-.stars :global(svg) { width: 1em; height: 1em; fill: currentColor }
+.stars :global(svg) { width: 1em; height: 1em; fill: none }
 .earned { color: var(--gold) }
+.earned :global(svg) { fill: currentColor }
 
 @media (max-width: 374px) { .onward > :global(*) { padding-inline: 0.6rem } }
 

@@ -23,6 +23,9 @@
   translate: 0 -50%;
   border: 2px dotted #ffffff60;
   border-radius: 50%;
+
+  /* The board behind it stays dark in every theme. */
+  forced-color-adjust: none;
 }
 
 .socket:hover::before, .socket[aria-pressed="true"]::before { border: 2px solid #fff }
