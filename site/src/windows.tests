@@ -54,6 +54,28 @@ test "so can the last recipe, the special and the workshop be watched" {
   }
 }
 
+// These include both sides of each size at which the styles change.
+const widths = [640, 720, 799, 800, 1024, 2560]
+const heights = [360, 450, 543, 544, 639, 798, 1023]
+
+// The first recipe has the longest advice, and the last has the largest tray.
+test "in any window that's wider than it is tall, every kind of board fits with its Drop button" {
+  set_time_limit(120s)
+  tab = open_slowly(
+    each(
+      "/?recipe=1",
+      "/?recipe=18",
+      "/?special",
+      "/?make",
+      "/?puzzle=0000000000100000000001010a1e",
+    )
+  )
+
+  for width in widths {
+    for height in heights.filter(it => it < width) { expect_all_in_sight(tab, width, height) }
+  }
+}
+
 test "upright phones and large windows keep the board's size and place" {
   tab = open_slowly("/?recipe=5")
   for (width, height, board_width, is_beside) in [
