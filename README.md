@@ -4,7 +4,9 @@ A puzzle game in a web page. You drop lemon juice and soda water through pegs th
 and tint seven cups of red cabbage juice to match the tags that hang below them.
 
 It's written in Stet, whose pages are experimental. It has only been tried in Chromium. It fits screens
-that are 320 px wide or more, and may overflow a narrower one.
+that are 320 px wide or more, and may overflow a narrower one. In a window that's wider than it is
+tall, from 640 by 360 px up, the whole board, its tags and Drop fit on the screen together. On a
+phone on its side, the board stays put while the rest scrolls beside it.
 
     stet run --watch    # serves it at http://127.0.0.1:8080
     stet prove          # proves the claims
@@ -229,7 +231,8 @@ The proved rules are these.
 - The rest of the page, including that the tray, Undo and Start over call the rules above. Its tests
   win every recipe, read back the cups, the guide and the stars, and try interrupted touches, double
   presses, held keys, Undo in midair and damaged links. They measure the controls' margins at widths
-  from 320 px up. They check when sounds play, but nobody has listened to them.
+  from 320 px up, and that the board and Drop fit together from 640 by 360 px up, at the usual size
+  of text. They check when sounds play, but nobody has listened to them.
 
 A hint's speed was measured by hand, in Chromium, and not on a phone. The slowest that a search over
 boards and trays could find, which is the last test in hinting.tests, takes about 0.2 seconds.

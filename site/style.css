@@ -73,8 +73,8 @@ body {
 
 .mishap { display: grid; gap: 1rem; width: min(26rem, 92%); margin: 20vh auto 0 }
 
-/* In a wide window the board takes the full height, and everything else goes beside it. */
-@media (min-width: 800px) {
+/* In a large window the board takes the full height, and everything else goes beside it. */
+@media (min-width: 800px) and (height >= 34rem) {
   .kitchen {
     grid-template-areas: "stage ." "stage header" "stage card" "stage controls" "stage .";
     grid-template-columns: minmax(0, clamp(24rem, (100dvh - 2rem) * 0.85, 52rem)) 23rem;
@@ -89,9 +89,24 @@ body {
 }
 
 /* On a phone the card gives up its frame, to leave room for the board and the controls together. */
-@media (max-width: 799px) {
+@media (max-width: 799px), (height < 34rem) {
   .recipe-card { padding: 0 0.3rem; border: 0; background: none; box-shadow: none; font-size: 0.87rem; line-height: 1.35 }
   .controls { gap: 0.45rem; padding: 0.55rem 0.6rem }
+}
+
+/* On a phone on its side the board fits the height, and stays put while the rest scrolls beside it. */
+@media (orientation: landscape) and (min-width: 640px) and ((max-width: 799px) or (height < 34rem)) {
+  .kitchen {
+    grid-template-areas: "stage header" "stage card" "stage controls";
+    grid-template-columns: min((100svh - 1rem) * 0.84, 100% - 20.6rem) minmax(0, 26rem);
+    grid-template-rows: auto auto 1fr;
+    row-gap: 0.4rem;
+    min-height: 100svh;
+    padding-bottom: 0.5rem;
+  }
+
+  .stage { position: sticky; top: 0.5rem; align-self: start }
+  .controls { align-self: start }
 }
 
 @media (prefers-reduced-motion: reduce) {

@@ -4,7 +4,7 @@ hgroup { display: flex; flex-flow: row-reverse wrap; gap: 0 0.6rem; align-items:
 hgroup p { display: flex; gap: 0.5rem; align-items: center; color: var(--primary-text); font-size: 0.7rem; font-weight: 700; letter-spacing: 0.07em; text-transform: uppercase }
 h2 { flex: 1; font-size: 1.25rem; white-space: nowrap }
 
-@media (min-width: 800px) {
+@media (min-width: 800px) and (height >= 34rem) {
   section { gap: 0.55rem }
   hgroup { flex-flow: column }
   h2 { font-size: 1.8rem }

@@ -37,7 +37,7 @@
   .trigger .primary { padding-inline: 0.3rem }
 }
 
-@media (min-width: 800px) {
+@media (min-width: 800px) and (height >= 34rem) {
   .dials { gap: 0.9rem }
   .bottle { padding-block: 0.7rem }
 }

@@ -19,8 +19,8 @@ test "at 320 px, the size is as far from the panel's right edge as its label is 
 const widths = [320, 330, 345, 360, 374, 375, 390, 600, 799, 800, 1366]
 
 fn expect_even_margins(tab: BrowserTab) {
-  for width in widths {
-    tab.resize(width, 800)
+  for (width, height) in widths.map(it => (it, 800)) + [(640, 360), (844, 390)] {
+    tab.resize(width, height)
     panel = tab.bounding_box(css(".controls"))
     parts = tab.bounding_boxes(css(".controls *"))
     left = parts.map(part => part.x - panel.x).min() else panic("the panel is empty")

@@ -1,4 +1,4 @@
-header { display: flex; flex-wrap: wrap; gap: 0.3rem 0; align-items: center }
+header { container-type: inline-size; display: flex; flex-wrap: wrap; gap: 0.3rem 0; align-items: center }
 
 img { width: 1.8rem; margin: 0 0.5rem 0 0 }
 h1 { flex: 1; font-size: 1.3rem; white-space: nowrap }
@@ -21,9 +21,9 @@ nav > * {
 
 nav > :hover, nav > [aria-current] { border-color: var(--primary); color: var(--primary-text) }
 
-@media (max-width: 374px) { nav :global(svg) { display: none } }
+@container (width < 355px) { nav :global(svg) { display: none } }
 
-@media (min-width: 800px) {
+@media (min-width: 800px) and (height >= 34rem) {
   header { row-gap: 0.7rem }
   img { width: 2.3rem }
   h1 { font-size: 1.55rem }
