@@ -1,7 +1,10 @@
 // Back from another site wakes the page from the browser's cache, with its vars as they were.
-import test_tabs { BrowserTab, css }
+import test_tabs { BrowserTab, css, wait }
 
-import ./playing { QuietSpeaker, ask, balances, hint, lemon, open_slowly, pour, soda, stars, tray }
+import ./playing {
+  QuietSpeaker, ask, balances, hint, lemon, loaded, open_slowly, pour, soda, stars, tray,
+}
+import ./pouring { Drop }
 import ./speaker { Speaker }
 
 with test_tabs, Speaker = QuietSpeaker {}
@@ -43,4 +46,50 @@ test "leaving the workshop keeps its drops, but ends the offer of cleared ones" 
   expect tab.is_enabled("Undo")
   leave_and_come_back(tab)
   expect tray(tab).is_empty() and tab.is_disabled("Undo")
+}
+
+table Screen | address: Str {
+  recipe     | "/?recipe=13"
+  special    | "/?special"
+  workshop   | "/?make"
+  friends    | friends_puzzle
+}
+
+// `tinker` takes a hint, or starts moving the workshop's pegs.
+type Step = pour | aim | tinker | undo | start_over
+type Steps = List<Step> where it.size <= 4
+
+fn sight_of(tab: BrowserTab) -> (Text, Drop, Bool) {
+  (tab.screen(), loaded(tab), tab.is_enabled("Undo"))
+}
+
+test "on every screen, waking leaves just what a reload would, and switching tabs leaves it all" (
+  screen: Screen,
+  steps: Steps,
+) {
+  set_time_limit(120s)
+  tab = open_slowly(screen.address)
+  for step in steps {
+    match step {
+      :pour => {
+        // Single units can't win here, and a win wouldn't outlast the reload.
+        tab.type("Size", "1")
+        tab.press("d")
+        wait(3s)
+      }
+      :aim => tab.click("Aim right")
+      :tinker => if screen == :workshop { tab.click("Move pegs") } else { ask(tab) }
+      :undo => tab.press("z")
+      :start_over => tab.press("r")
+    }
+  }
+
+  before = sight_of(tab)
+  switch_tabs(tab)
+  expect sight_of(tab) == before
+
+  leave_and_come_back(tab)
+  woken = sight_of(tab)
+  tab.reload()
+  expect woken == sight_of(tab)
 }
