@@ -1,4 +1,4 @@
-header { container-type: inline-size; display: flex; flex-wrap: wrap; gap: 0.3rem 0; align-items: center }
+header { display: flex; flex-wrap: wrap; gap: 0.3rem 0; align-items: center }
 
 img { width: 1.8rem; margin: 0 0.5rem 0 0 }
 h1 { flex: 1; font-size: 1.3rem; white-space: nowrap }
@@ -21,7 +21,10 @@ nav > * {
 
 nav > :hover, nav > [aria-current] { border-color: var(--primary); color: var(--primary-text) }
 
-@container (width < 355px) { nav :global(svg) { display: none } }
+/* It's this narrow on a small phone, and beside the board on one that's on its side. */
+@media (max-width: 374px), (orientation: landscape) and (min-width: 640px) and ((max-width: 799px) or (height < 34rem)) {
+  nav :global(svg) { display: none }
+}
 
 @media (min-width: 800px) and (height >= 34rem) {
   header { row-gap: 0.7rem }
