@@ -110,6 +110,9 @@ You can leave a recipe or today's special and carry on later, since your browser
   puzzle again, they're there, already landed. The dropper has 8 units of lemon at mark 28, no hint
   is showing, and there are no cleared drops to bring back. With one tab and room to save, leaving and
   coming back never adds, loses or reorders a drop. One puzzle's drops never show up in another.
+- Loading another site is leaving, even if Back then wakes the page from the browser's cache. So a
+  friend's puzzle has fresh cups and no hint taken, and the workshop keeps its drops but no longer
+  offers cleared ones. Switching tabs ends neither.
 - A drop that's in the air when you leave counts as poured. If it makes the colors, the win is there
   when you come back, and its stars are saved then. A puzzle always opens without a sound, so that
   win has no fanfare. If you leave while a win is showing, the puzzle next opens with fresh cups.
@@ -218,7 +221,8 @@ The proved rules are these.
   they've heard of each other.
 - Keeping attempts. Generated visits leave and come back to the first recipe, to the special over
   several days, and to two recipes in two tabs. Other tests try damaged attempts and full storage.
-  The tests only imitate Back waking a page from the browser's cache, which was also tried by hand.
+- That Back from another site leaves each screen as a reload would. Generated visits imitate the
+  browser's cache, and a script tries the real one on a friend's puzzle and the workshop.
 - That a hint is the one that the three rules pick, with the right count of drops to go. It's compared
   with a slow model that tries everything, on generated boards up to a par of three, and on boards
   with one peg at a par of four.

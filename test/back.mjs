@@ -23,6 +23,14 @@ await withChromium(async (open) => {
   await leaveAndComeBack(friends);
   assert.deepEqual(await friends.texts(".poured"), []);
   assert.deepEqual(await friends.texts(".hints"), ["Hint (costs a star)"]);
+  await friends.run(() => {
+    const start = OscillatorNode.prototype.start;
+    OscillatorNode.prototype.start = function (when) { start.call(this, when); window.hasSounded = true; };
+  });
+  await friends.pour("lemon", 5, 5);
+  await friends.pour("soda", 12, 61);
+  assert.equal((await friends.texts(".victory .earned")).length, 3);
+  assert.ok(await friends.run(() => window.hasSounded));
 
   const workshop = await open("?make");
   await workshop.pour("lemon", 12, 34);

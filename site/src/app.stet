@@ -40,8 +40,8 @@ claim never uses Progress.redeem except [scores.all_results]
 claim never uses scores.record_win except [Game]
 
 view Page() {
-  // Back can wake this page from the browser's cache, with drops that are older than the saved
-  // ones. So each waking opens the puzzle again.
+  // Back can wake this page from the browser's cache, with all that leaving should have ended, and
+  // with drops that are older than the saved ones. So each waking opens the screen again.
   var wakings = 0
 
   task count_wakings {
@@ -52,14 +52,18 @@ view Page() {
     }
   }
 
+  <Screen key={@wakings}/>
+}
+
+view Screen() {
   if router.query("special") is not none {
-    <TodaysSpecial key={@wakings}/>
+    <TodaysSpecial/>
   } else if router.query("make") is not none {
     <Workshop/>
   } else if router.query("puzzle") is some(code) {
     <FriendsPuzzle key={code} code={code}/>
   } else if requested_recipe() is some(index) {
-    <BookRecipe key={(index, @wakings)} index={index}/>
+    <BookRecipe key={index} index={index}/>
   } else {
     <Bookmark/>
   }

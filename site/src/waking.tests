@@ -24,6 +24,9 @@ fn switch_tabs(tab: BrowserTab) {
 
 test "a friend's puzzle forgets its drops and its hint on leaving, but not on switching tabs" {
   tab = open_slowly(friends_puzzle)
+
+  // After a "pagehide", the page can't reach a test's speaker. test/back.mjs has the sound on.
+  tab.click("Turn the sound off")
   pour(tab, [lemon(5, 5)])
   ask(tab)
   switch_tabs(tab)
