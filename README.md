@@ -120,10 +120,11 @@ You can leave a recipe or today's special and carry on later, since your browser
   attempt that changed last. An attempt changes when its drops do, at its first hint, and when it
   wins. Opening it or leaving it is no change. Tabs on different puzzles don't affect each other.
 - With room to save, a win in one tab never takes away stars that were earned in another, however
-  close together they come. Two wins of one puzzle keep the better. That's because each result is
-  saved twice: in one list of them all, and as a receipt under a key that no other result uses.
-  A result that's only in the list can still be lost to another win within a few milliseconds. That
-  takes storage too full for its receipt, or a tab that's still running a version without receipts.
+  close together they come. Two wins of one puzzle keep the better. That's because each win is saved
+  twice: in one list of all the results, and as a receipt under a key that no other result uses.
+  A win with no receipt can still be lost to another that's saved within a few milliseconds. That
+  takes storage too full for the receipt, or a tab that's still running a version without receipts.
+  Stars that such a version has already saved carry over.
 - If its storage is full, the page says so, and carries on. Stars that didn't fit are tried again at
   the next win, and when you leave the tab, and they're lost if there's still no room as it closes.
   Your own board is tried again at its next change, unless another tab has saved one meanwhile.
@@ -185,9 +186,10 @@ The proved rules are these.
   earn three stars, less one for the spare drop and one for any hints.
 - **Recording a result takes a win, and never lowers your stars.** It changes no other puzzle's
   stars, and merging two tabs' stars keeps the better of each.
-- **A receipt keeps its stars.** Each result has one, and reading the receipts gives a puzzle at
-  least the stars of its best, in any order and whatever the list says. It adds no stars that have no
-  receipt. That a win's receipt is written, and that other tabs hear of it, is only tested.
+- **A receipt keeps its stars.** Any result can be written as one, and reading the receipts gives a
+  puzzle at least the stars of its best, in any order and whatever the list says. It adds no stars
+  that have no receipt. That a win's receipt is written, and that other tabs hear of it, is only
+  tested.
 - **A saved attempt reads back as it was,** with the same drops in the same order, and remembers any
   hint. Whatever text is saved, it's read whole or as fresh cups, and never with more drops than the
   puzzle allows.

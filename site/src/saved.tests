@@ -64,6 +64,12 @@ test "a receipt counts without the list of results, unless it makes no sense" {
   expect book_total(tab) == "2 of 54 stars"
 }
 
+test "a win leaves just its own receipt, however many stars were saved before" {
+  tab = open_with(progress_key, `{"best":{"Fountain":2,"Gingham":3}}`)
+  pour(tab, [lemon(8, 30)])
+  expect tab.stored_keys(:local) == [progress_key, "pink-purple-green.won.3.Half and half"]
+}
+
 test "a damaged draft gives way to a fresh board" {
   tab = open_with(draft_key, each("soup", "7", `"00ff"`), address: "/?make")
   expect tab.count(css(".peg")) == 10 and balances(tab) == "0 0 0 0 0 0 0"

@@ -10,7 +10,8 @@ const stars_key = "pink-purple-green.progress"
 live progress_slot = storage.slot(stars_key, Progress(), from_text: Progress.from_saved)
 
 // A browser has no lock on its storage, so if two tabs save the slot at once, only one's stars stay
-// in it. Each result therefore leaves a receipt too, which no other can replace.
+// in it. Each win therefore leaves a receipt too, which no other can replace.
+var won_this_visit = Progress()
 var receipts = stored_receipts()
 live other_tabs = storage.watch(receipt_prefix, on.outside_change: @receipts = stored_receipts())
 
@@ -27,6 +28,7 @@ fn stored_receipts() -> List<Text> {
 }
 
 pub fn record_win(title: Str, win: Win) {
+  @won_this_visit.record(title, win)
   @progress_slot.change(it => it.record(title, win))
   if @progress_slot.has_failed { save_again() } else { leave_receipts() }
 }
@@ -48,7 +50,7 @@ fn leave_receipts() {
   // This removes nothing, and touches nothing else.
   claim before Storage.set(_, key, text) { key.starts_with(receipt_prefix) and text is not none }
 
-  for key in @results.receipts() { _ = Storage.set(:local, key, "1") }
+  for key in @won_this_visit.receipts() { _ = Storage.set(:local, key, "1") }
   @receipts = stored_receipts()
 }
 
