@@ -13,12 +13,6 @@ phone on its side, the board stays put while the rest scrolls beside it.
     stet test           # runs the tests, and with --scripts those in test/, which drive Chromium
     stet release        # writes the site to site/dist, which can be served from any folder
 
-## An open question
-
-Should a hint still count when you come back to an empty tray? For now it does. It's the same attempt,
-and Start over doesn't forget a hint either. So a reload no longer wins the star back, and three stars
-then take a win and Play again.
-
 ## How to play
 
 Pick a liquid and a size, drag across the board to aim, and press **Drop**. A guide shows where the
@@ -105,31 +99,39 @@ You can leave a recipe or today's special and carry on later, since your browser
   recipe, and leaving by Back takes no extra press. Reloading the special asks for that day's.
 - Your browser keeps your best stars, your own board, whether the sound is on, and one unfinished
   attempt for each recipe and for today's special. It keeps nothing for a friend's puzzle. A new
-  day's special starts with fresh cups, and opening it discards the attempts at earlier ones.
+  day's special starts with fresh cups, and opening it discards the attempts at earlier ones, even if
+  the date then goes back, as it can with a change of time zone.
+- A browser's crash can lose the last minute's saves, both stars and drops.
 - An attempt is your drops, in their order, and whether you've taken a hint. However you open the
   puzzle again, they're there, already landed. The dropper has 8 units of lemon at mark 28, no hint
-  is showing, and there are no cleared drops to bring back. With one tab and room to save, leaving and
-  coming back never adds, loses or reorders a drop. One puzzle's drops never show up in another.
+  is showing, and there are no cleared drops to bring back. With one tab, room to save and no crash,
+  leaving and coming back never adds, loses or reorders a drop, except at a special that has been
+  discarded. One puzzle's drops never show up in another.
 - Loading another site is leaving, even if Back then wakes the page from the browser's cache. So a
   friend's puzzle has fresh cups and no hint taken, and the workshop keeps its drops but no longer
   offers cleared ones. Switching tabs ends neither.
 - A drop that's in the air when you leave counts as poured. If it makes the colors, the win is there
   when you come back, and its stars are saved then. A puzzle always opens without a sound, so that
   win has no fanfare. If you leave while a win is showing, the puzzle next opens with fresh cups.
-- With one puzzle open in two tabs, each goes on with its own drops, and the puzzle next opens with the
-  attempt that changed last. An attempt changes when its drops do, at its first hint, and when it
-  wins. Opening it or leaving it is no change. Tabs on different puzzles don't affect each other.
+- With one puzzle open in two tabs, each goes on with its own drops. With room to save, the puzzle next
+  opens with the attempt that changed last, and tabs on different puzzles don't affect each other. An
+  attempt changes when its drops do, at its first hint, and when it wins. Opening it or leaving it is
+  no change. But a winning drop that's in the air in a hidden tab lands when you look at that tab,
+  and so ends any newer attempt.
 - With room to save, a win in one tab never takes away stars that were earned in another, however
   close together they come. Two wins of one puzzle keep the better. That's because each win is saved
   twice: in one list of all the results, and as a receipt under a key that no other result uses.
   A win with no receipt can still be lost to another that's saved within a few milliseconds. That
   takes storage too full for the receipt, or a tab that's still running a version without receipts.
   Stars that such a version has already saved carry over.
-- If its storage is full, the page says so, and carries on. Stars that didn't fit are tried again at
-  the next win, and when you leave the tab, and they're lost if there's still no room as it closes.
-  Your own board is tried again at its next change, unless another tab has saved one meanwhile.
-  An attempt that didn't fit lasts for the visit, and is tried again whenever an attempt changes and
-  when you leave the tab. It gives way to one that another tab has saved for that puzzle meanwhile.
+- If the browser's storage is full, the page says so, and carries on. Once that notice is dismissed,
+  later drops that don't fit bring no new one. Stars that didn't fit are tried again at the next win,
+  and when you leave the tab. They're lost if there's still no room as it closes, even if an attempt
+  has taken the room. Your own board is tried again only at its next change, unless another tab has
+  saved one meanwhile.
+- An attempt that didn't fit lasts for the visit, and is tried again whenever an attempt changes and
+  when you leave the tab. It gives way to an unfinished one that another tab has saved for that puzzle
+  meanwhile, but it may outlast another tab's win.
 - A saved attempt that makes no sense, such as one with more drops than its puzzle allows, opens as
   fresh cups. The other attempts are kept.
 - If a saved result makes no sense, the others are kept. If the list of results can't be read at all,
@@ -245,7 +247,8 @@ boards and trays could find, which is the last test in hinting.tests, takes abou
 
 ## The code
 
-It's all in site/src, where a view's styles and tests are beside it.
+It's all in site/src, where a view's styles and tests are beside it. The scripts in test/ need Node,
+and try what a test's browser can't: forced colors, and the back/forward cache.
 
 | Part | Files |
 |-|-|
