@@ -91,7 +91,7 @@ You can leave a recipe or today's special and carry on later, since your browser
   lands at once, with one plop however many cups it reaches. Drops that Undo brings back make no
   sound, though a win still has its fanfare.
 - In every theme, an earned star is solid and an unearned one is an outline. With forced colors, the
-  cups, the tags and the swatches keep their own, and the chosen liquid has the theme's highlight.
+  cups, the tags and the swatches keep their colors, and the chosen liquid is highlighted.
 - The letter keys go by the letter that's typed, so they don't work on a layout such as Cyrillic.
   Each has a button that does.
 - An address that names no puzzle opens the first recipe that you haven't made, or recipe 1 if you've
@@ -119,8 +119,8 @@ You can leave a recipe or today's special and carry on later, since your browser
   no change. But a winning drop that's in the air in a hidden tab lands when you look at that tab,
   and so ends any newer attempt.
 - With room to save, a win in one tab never takes away stars that were earned in another, however
-  close together they come. Two wins of one puzzle keep the better. That's because each win is saved
-  twice: in one list of all the results, and as a receipt under a key that no other result uses.
+  close together the wins come. Two wins of one puzzle keep the better. That's because each win is
+  saved twice: in one list of all the results, and as a receipt under a key that no other result uses.
   A win with no receipt can still be lost to another that's saved within a few milliseconds. That
   takes storage too full for the receipt, or a tab that's still running a version without receipts.
   Stars that such a version has already saved carry over.
@@ -197,10 +197,10 @@ The proved rules are these.
   puzzle allows.
 - **Attempts with different names are saved in different places.** That each puzzle has a name of its
   own is only tested.
-- **Only six named functions, and what they call, write to the browser's storage.** That doesn't prove that what's saved
-  is safe. It's only tested that the stars are read and written correctly, that saving the sound or
-  your own board leaves them alone, and that discarding past specials spares your other attempts.
-  Stars or attempts that were written into storage by hand are believed.
+- **Only six named functions, and what they call, write to the browser's storage.** That doesn't prove
+  that what's saved is safe. It's only tested that the stars are read and written correctly, that
+  saving the sound or your own board leaves them alone, and that discarding past specials spares your
+  other attempts. Stars or attempts that were written into storage by hand are believed.
 - **A special is colorful.** It asks for at least four colors, and at most one purple cup. It's made
   with three drops and both liquids, and none of those drops falls wholly into one cup. The search
   checks the colors and the cups on every call, and tries again until they're right. That it ends is
