@@ -77,8 +77,11 @@ pub fn Progress.receipts(self) -> List<Text> {
 pub fn Progress.redeem(edit self, keys: [Text]) {
   // No receipt is outdone by a worse one, whatever their order.
   claim every title: Text {
-    every stars: Stars { if keys.has(receipt_for(title, stars)) { @stars_of(title) >= stars } }
+    every stars: Stars {
+      if keys.has(receipt_for(title, stars)) { @stars_of(title) >= stars }
+    }
   }
+
   // No star is added without one.
   claim every title, stars in @best {
     (old @best).get(title) == stars or keys.has(receipt_for(title, stars))
@@ -93,7 +96,9 @@ pub fn Progress.redeem(edit self, keys: [Text]) {
 fn read_receipt(key: Str) -> (Text, Stars)? {
   claim if result is some((title, stars)) { key == receipt_for(title, stars) }
   claim every title: Text {
-    every stars: Stars { if key == receipt_for(title, stars) { result == some((title, stars)) } }
+    every stars: Stars {
+      if key == receipt_for(title, stars) { result == some((title, stars)) }
+    }
   }
 
   rest = try key.strip_prefix(receipt_prefix)
