@@ -1,7 +1,9 @@
 // Which recipe an address shows, as the player reloads and moves through the tab's history.
 import test_tabs { BrowserTab, css }
 
-import ./playing { QuietSpeaker, balances, lemon, open_slowly, pour, tray }
+import ./playing {
+  QuietSpeaker, balances, fresh_cups, lemon, open_from_book, open_slowly, pour, stars_on_card, tray,
+}
 import ./recipes { book }
 import ./speaker { Speaker }
 
@@ -27,7 +29,7 @@ test "Back goes to the recipe that the plain address chose, even after a reload"
   tab.reload()
   tab.back()
   expect series(tab) == "Recipe 1 of 18"
-  expect balances(tab) == "0 0 0 0 0 0 0" and tab.count(css(".recipe-card .earned")) == 3
+  expect balances(tab) == fresh_cups and stars_on_card(tab) == 3
   tab.forward()
   expect series(tab) == "Recipe 2 of 18"
 }
@@ -71,8 +73,7 @@ test "each place in a tab's history goes on showing the recipe that it first sho
         place += 1
       }
       :choose_from_book => {
-        tab.click("Recipes")
-        tab.click(css("dialog a[href='?recipe={10 + at}']"))
+        open_from_book(tab, 10 + at)
         history = history[..=place] + [10 + at]
         place += 1
       }

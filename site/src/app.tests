@@ -1,6 +1,6 @@
 import test_tabs { css, open_tab, wait }
 
-import ./playing { QuietSpeaker, balances, lemon, pour, soda }
+import ./playing { QuietSpeaker, balances, fresh_cups, lemon, pour, soda, tags }
 import ./speaker { Speaker }
 
 with test_tabs, Speaker = QuietSpeaker {}
@@ -9,7 +9,7 @@ test "the first recipe shows its peg, seven purple cups and the colors to make" 
   tab = open_tab("/")
   expect tab.attribute(css(".peg"), "transform") == "translate(300 360)"
   expect tab.count(css(".cup.purple")) == 7
-  expect tab.texts(css(".order b")).join(" ") == "purple purple pink pink purple purple purple"
+  expect tags(tab) == "purple purple pink pink purple purple purple"
   expect tab.texts(css(".order small")) == ["0", "0", "≥ +4", "≥ +4", "0", "0", "0"]
   expect tab.count(css(".order .tick")) == 5
 }
@@ -34,12 +34,12 @@ test "leaving while a drop falls doesn't carry it to the next board" {
   tab.click("Drop")
   tab.back()
   wait(3s)
-  expect tab.texts(css("h2")) == ["Half and half"] and balances(tab) == "0 0 0 0 0 0 0"
+  expect tab.texts(css("h2")) == ["Half and half"] and balances(tab) == fresh_cups
 }
 
 test "a friend's link opens their puzzle, and winning it saves nothing" {
   tab = open_tab("/?puzzle=0000000000100000000001010a1e")
-  expect tab.texts(css(".order b")).join(" ") == "purple purple green green purple purple purple"
+  expect tags(tab) == "purple purple green green purple purple purple"
   pour(tab, [soda(8, 30)])
   expect tab.is_visible("Chef's kiss!") and tab.stored_keys(:local).is_empty()
   tab.click("Try the recipes")

@@ -1,8 +1,8 @@
 // Plays generated visits to the special over several days. Asking for it must give that day's, and
 // nothing else may take away a board that's in use, or its drops.
-import test_tabs { css, open_tab, wait }
+import test_tabs { css, wait }
 
-import ./playing { QuietSpeaker }
+import ./playing { QuietSpeaker, open_slowly }
 import ./speaker { Speaker }
 
 with test_tabs, Speaker = QuietSpeaker {}
@@ -12,8 +12,7 @@ type Steps = List<Step> where it.size <= 8
 
 test "the special is that of the day on which it was last asked for" (steps: Steps) {
   set_time_limit(120s)
-  tab = open_tab("/?special")
-  tab.set_frame_rate(1)
+  tab = open_slowly("/?special", frame_rate: 1)
 
   // A test's clock starts on March 1, at 09:00.
   var hour = 9, shown_day = 1, poured = 0

@@ -1,12 +1,13 @@
 // Start over, and the Undo that takes it back.
 import test_tabs { css, open_tab, wait }
 
-import ./playing { QuietSpeaker, balances, lemon, load, loaded, offers_drops, pour, poured, soda }
+import ./playing {
+  QuietSpeaker, balances, fresh_cups, lemon, load, loaded, offers_drops, open_slowly, pour, poured,
+  soda, stars,
+}
 import ./speaker { Speaker }
 
 with test_tabs, Speaker = QuietSpeaker {}
-
-const fresh = "0 0 0 0 0 0 0"
 
 test "Undo brings back all the cleared drops, and then takes back the last of them" {
   tab = open_tab("/?make")
@@ -14,7 +15,7 @@ test "Undo brings back all the cleared drops, and then takes back the last of th
   expect balances(tab) == "0 −4 +3 +4 +3 −6 0" and not offers_drops(tab)
   for _ in 0..2 { tab.press("r") }
   load(tab, soda(7, 20))
-  expect balances(tab) == fresh and tab.is_enabled("Undo") and offers_drops(tab)
+  expect balances(tab) == fresh_cups and tab.is_enabled("Undo") and offers_drops(tab)
 
   tab.click("Undo")
   expect balances(tab) == "0 −4 +3 +4 +3 −6 0" and poured(tab) == "+12 −5 −7"
@@ -50,7 +51,9 @@ test "only the tab that cleared the drops offers them, and never in place of ano
   for tab in [first, second] { expect balances(tab) == "0 −5 0 0 0 0 0" }
 
   first.click("Undo")
-  for tab in [first, second] { expect balances(tab) == fresh and tab.is_disabled("Undo") }
+  for tab in [first, second] {
+    expect balances(tab) == fresh_cups and tab.is_disabled("Undo")
+  }
 }
 
 test "a puzzle's cleared drops count again once they're back, and the next drop ends the offer" {
@@ -64,7 +67,7 @@ test "a puzzle's cleared drops count again once they're back, and the next drop 
   tab.click("Start over")
   pour(tab, [soda(9, 56)])
   tab.click("Undo")
-  expect balances(tab) == fresh and tab.is_disabled("Undo") and not offers_drops(tab)
+  expect balances(tab) == fresh_cups and tab.is_disabled("Undo") and not offers_drops(tab)
 }
 
 test "a drop that was cleared in midair comes back landed, and its hint still costs a star" {
@@ -74,11 +77,11 @@ test "a drop that was cleared in midair comes back landed, and its hint still co
   wait(300ms)
   tab.click("Start over")
   wait(3s)
-  expect balances(tab) == fresh
+  expect balances(tab) == fresh_cups
   expect tab.stored_keys(:local) == ["pink-purple-green.attempt.Half and half"]
 
   tab.click("Undo")
-  expect balances(tab) == "0 0 +5 +5 0 0 0" and tab.count(css(".victory .earned")) == 2
+  expect balances(tab) == "0 0 +5 +5 0 0 0" and stars(tab) == 2
   expect tab.stored(:local, "pink-purple-green.progress") == `{"best":{"Half and half":2}}`
 }
 
@@ -108,7 +111,7 @@ test "a tab that never heard of another's drop shows it, and doesn't bring its o
 
   expect tab.stored(:local, draft_key) == theirs and poured(tab) == "+10"
   tab.click("Undo")
-  expect balances(tab) == fresh and tab.is_disabled("Undo")
+  expect balances(tab) == fresh_cups and tab.is_disabled("Undo")
 }
 
 test "with full storage, Undo still brings the workshop's drops back" {
@@ -133,8 +136,7 @@ test "every kind of puzzle offers its drops, until its screen is left" {
 }
 
 test "Undo stays under a finger while the workshop's drops are cleared and brought back" {
-  tab = open_tab("/?make")
-  tab.set_frame_rate(2)
+  tab = open_slowly("/?make")
   tab.resize(each(320, 390, 1366), 900)
   tab.click("Drop")
   wait(3s)

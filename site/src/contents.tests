@@ -1,6 +1,6 @@
 import test_tabs { css, open_tab }
 
-import ./playing { QuietSpeaker, lemon, pour, soda }
+import ./playing { QuietSpeaker, book_total, lemon, pour, soda, stars_in_book }
 import ./speaker { Speaker }
 
 with test_tabs, Speaker = QuietSpeaker {}
@@ -26,9 +26,7 @@ test "the book keeps the best stars for each recipe, after a reload and in anoth
   pour(other, [soda(4, 35), soda(1, 45)])
 
   tab.reload()
-  tab.click("Recipes")
-  expect tab.is_visible("5 of 54 stars")
-  expect [1, 2, 3].map(number => tab.count(css("a[href='?recipe={number}'] .earned"))) == [3, 2, 0]
+  expect book_total(tab) == "5 of 54 stars" and stars_in_book(tab, [1, 2, 3]) == [3, 2, 0]
 }
 
 test "saved progress that makes no sense is ignored" {

@@ -1,6 +1,6 @@
 import test_tabs { BrowserTab, css, open_tab, wait }
 
-import ./playing { QuietSpeaker, ask, pour, soda }
+import ./playing { QuietSpeaker, ask, open_slowly, pour, soda }
 import ./speaker { Speaker }
 
 with test_tabs, Speaker = QuietSpeaker {}
@@ -33,8 +33,7 @@ fn expect_even_margins(tab: BrowserTab) {
 
 test "from 320 px up, all that's in the panel keeps the same margin on both sides" {
   set_time_limit(120s)
-  tab = open_tab(each("/?recipe=18", "/?make"))
-  tab.set_frame_rate(2)
+  tab = open_slowly(each("/?recipe=18", "/?make"))
   tab.type("Size", "12")
   expect_even_margins(tab)
 
@@ -48,8 +47,7 @@ test "from 320 px up, all that's in the panel keeps the same margin on both side
 
 test "the hints and the way on from a win keep those margins too" {
   set_time_limit(120s)
-  tab = open_tab(each("/?recipe=18", "/?special", "/?puzzle=0000000000100000000001010a1e"))
-  tab.set_frame_rate(2)
+  tab = open_slowly(each("/?recipe=18", "/?special", "/?puzzle=0000000000100000000001010a1e"))
   while not tab.is_visible(css(".victory")) {
     ask(tab)
     if tab.has_text(css(".hints"), "1 drop to go") { expect_even_margins(tab) }
@@ -62,8 +60,7 @@ test "the hints and the way on from a win keep those margins too" {
 
 test "so does a hint to take out the last drop of a full tray, with its cross" {
   set_time_limit(120s)
-  tab = open_tab("/?recipe=18")
-  tab.set_frame_rate(2)
+  tab = open_slowly("/?recipe=18")
   pour(tab, [soda(12, 28); 5])
   ask(tab)
   expect tab.is_visible(css(".tray li:last-child .cross"))

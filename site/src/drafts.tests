@@ -1,9 +1,9 @@
 // Plays generated visits to the workshop in two tabs. There's one draft, so each tab has to show
 // all that has been done to it in either. Only the offer to bring back cleared drops is a tab's
 // own.
-import test_tabs { BrowserTab, css, open_tab, wait }
+import test_tabs { BrowserTab, css, wait }
 
-import ./playing { QuietSpeaker, offers_drops }
+import ./playing { QuietSpeaker, offers_drops, open_slowly, pour }
 import ./speaker { Speaker }
 
 with test_tabs, Speaker = QuietSpeaker {}
@@ -70,9 +70,7 @@ fn take_step(tab: BrowserTab, edit model: Model, step: Step) {
 }
 
 fn expect_tabs_follow_model(turns: [Turn]) {
-  tabs = [open_tab("/?make"), open_tab("/?make")]
-  for tab in tabs { tab.set_frame_rate(2) }
-
+  tabs = [open_slowly("/?make"), open_slowly("/?make")]
   var model = Model {}
   for turn in turns {
     take_step(tabs[if turn.is_second_tab { 1 } else { 0 }], edit model, turn.step)

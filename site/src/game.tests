@@ -1,7 +1,9 @@
-import test_tabs { BrowserTab, becomes_true, css, open_tab, role, wait }
+import test_tabs { becomes_true, css, open_tab, role, wait }
 
-import ./playing { QuietSpeaker, balances, colors, lemon, load, loaded, pour, soda }
-import ./pouring { Drop }
+import ./playing {
+  QuietSpeaker, balances, colors, fresh_cups, lemon, load, open_slowly, pour, sight_of, soda, stars,
+  tags,
+}
 import ./speaker { Speaker }
 
 with test_tabs, Speaker = QuietSpeaker {}
@@ -19,7 +21,7 @@ test "the first recipe can be made as its card says, and leads on to a fresh sec
   expect tab.count(css(".fizz.pink")) == 2 and tab.count(css(".fizz.purple")) == 5
 
   tab.click("Next recipe")
-  expect tab.texts(css("h2")) == ["Just a shaving"] and balances(tab) == "0 0 0 0 0 0 0"
+  expect tab.texts(css("h2")) == ["Just a shaving"] and balances(tab) == fresh_cups
 }
 
 test "using the spare drop costs a star, and playing again starts afresh" {
@@ -27,10 +29,10 @@ test "using the spare drop costs a star, and playing again starts afresh" {
   pour(tab, [lemon(4, 25)])
   expect tab.texts(css(".verdict")) == ["6 of 7 match, with 1 drop left."]
   pour(tab, [lemon(4, 35)])
-  expect tab.count(css(".victory .earned")) == 2
+  expect stars(tab) == 2
   expect tab.is_visible("You made it in 2 drops. For three stars, make it in 1 with no hints.")
   tab.click("Play again")
-  expect balances(tab) == "0 0 0 0 0 0 0" and tab.texts(css(".tray li")) == ["", "spare"]
+  expect balances(tab) == fresh_cups and tab.texts(css(".tray li")) == ["", "spare"]
 }
 
 test "running out of drops says what to do next" {
@@ -55,34 +57,20 @@ test "every recipe can be won on the page with its own drops, and leads to the n
   set_time_limit(120s)
   index = each(0..18)
   recipe = recipes.book[index]
-  tab = open_tab("/?recipe={index + 1}")
-  tab.set_frame_rate(2)
+  tab = open_slowly("/?recipe={index + 1}")
   expect tab.count(css(".peg")) == recipe.puzzle.board.pegs.size
   pour(tab, recipe.puzzle.solution)
-  expect colors(tab) == tab.texts(css(".order b")).join(" ") and tab.is_visible("Chef's kiss!")
+  expect colors(tab) == tags(tab) and tab.is_visible("Chef's kiss!")
   expect tab.stored(:local, "pink-purple-green.progress") == `{"best":{"` + recipe.title + `":3}}`
 
   tab.click(css(".victory a"))
   expect tab.texts(css("h2")) == [recipes.book.get(index + 1)?.title else "Today's special"]
 }
 
-// All the text that shows, what's in the dropper, and what can be done next.
-data Sight { text: Text, dropper: Drop, can_undo: Bool, invites_drag: Bool }
-
-fn sight_of(tab: BrowserTab) -> Sight {
-  Sight {
-    text: tab.screen(),
-    dropper: loaded(tab),
-    can_undo: tab.is_enabled("Undo"),
-    invites_drag: tab.is_visible(css(".cue")),
-  }
-}
-
 test "however a recipe was won, playing again leaves it just as it opens" {
   set_time_limit(120s)
   index = each(0, 1, 5)
-  tab = open_tab("/?recipe={index + 1}")
-  tab.set_frame_rate(2)
+  tab = open_slowly("/?recipe={index + 1}")
   if each(true, false) { tab.click("Hint (costs a star)") }
   pour(tab, recipes.book[index].puzzle.solution)
   keys_after_winning: List<Text> = each([], ["s", "down", "left"], ["r", "z"])

@@ -2,11 +2,9 @@
 import ./chemistry { Cup, Liquid }
 import ./designs { Design }
 import ./pegboard { Hole, Pegboard }
+import ./playing { lemon, soda }
 import ./pouring { Cups, first_mark, last_mark }
 import ./recipes { book }
-
-fn lemon(units: Int, mark: Int) -> Drop { Drop { liquid: :lemon, units, mark } }
-fn soda(units: Int, mark: Int) -> Drop { Drop { liquid: :soda, units, mark } }
 
 // Every drop, and each different way that one can fill the cups.
 data Model { puzzle: Puzzle, drops: List<Drop>, outcomes: List<Cups> }

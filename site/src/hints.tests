@@ -1,8 +1,8 @@
 import test_tabs { BrowserTab, css, open_tab, wait }
 
 import ./playing {
-  QuietSpeaker, ask, balances, forecast, hint, lemon, load, loaded, open_slowly, pour, soda, stars,
-  tray_drop,
+  QuietSpeaker, ask, balances, forecast, fresh_cups, hint, lemon, load, loaded, open_slowly, pour,
+  soda, stars, tray_drop,
 }
 import ./speaker { Speaker }
 
@@ -37,7 +37,7 @@ test "a hint loads the dropper, as does pressing it, and following them all wins
   for target in ["Another hint", "Lemon juice, 10 units at mark 26"] {
     load(tab, soda(3, 25))
     tab.click(target)
-    expect loaded(tab) == lemon(10, 26) and balances(tab) == "0 0 0 0 0 0 0"
+    expect loaded(tab) == lemon(10, 26) and balances(tab) == fresh_cups
     expect tab.count(css(".hint")) == 1
   }
 
@@ -53,11 +53,11 @@ test "starting over doesn't win back a hint's star, but playing again does" {
   pour(tab, [lemon(1, 30)])
   tab.click("Start over")
   pour(tab, [lemon(4, 25), lemon(4, 35)])
-  expect tab.count(css(".victory .earned")) == 1
+  expect stars(tab) == 1
   tab.click("Play again")
   expect tab.count(css(".hint")) == 0
   pour(tab, [lemon(8, 30)])
-  expect tab.count(css(".victory .earned")) == 3
+  expect stars(tab) == 3
 }
 
 test "playing again takes the hint's answer out of the dropper, but it can be set up again" {
@@ -65,18 +65,18 @@ test "playing again takes the hint's answer out of the dropper, but it can be se
   tab.click("Hint (costs a star)")
   tab.click("Drop")
   wait(3s)
-  expect tab.count(css(".victory .earned")) == 2
+  expect stars(tab) == 2
   tab.click("Play again")
   expect loaded(tab) == lemon(8, 28) and tab.is_disabled("Undo")
   tab.press("z")
-  expect loaded(tab) == lemon(8, 28) and balances(tab) == "0 0 0 0 0 0 0"
+  expect loaded(tab) == lemon(8, 28) and balances(tab) == fresh_cups
 
   tab.click("Drop")
   wait(3s)
   expect balances(tab) == "0 0 +6 +2 0 0 0" and tab.count(css(".victory")) == 0
   tab.click("Undo")
   pour(tab, [lemon(10, 30)])
-  expect tab.count(css(".victory .earned")) == 3
+  expect stars(tab) == 3
 }
 
 test "after the cook's last drop, the hints give the cook's others" {

@@ -1,6 +1,9 @@
 import test_tabs { BrowserTab, css, open_tab, wait }
 
-import ./playing { QuietSpeaker, aimed_mark, balances, hold, lemon, loaded, pour, poured, soda }
+import ./playing {
+  QuietSpeaker, aimed_mark, balances, fresh_cups, hold, lemon, loaded, open_slowly, pour, poured,
+  soda,
+}
 import ./speaker { Speaker }
 
 with test_tabs, Speaker = QuietSpeaker {}
@@ -16,7 +19,7 @@ test "every key does what the help says, with nothing focused" {
   tab.press("z")
   expect balances(tab) == "0 0 −5 −2 0 0 0"
   tab.press("r")
-  expect balances(tab) == "0 0 0 0 0 0 0"
+  expect balances(tab) == fresh_cups
 }
 
 test "the keys can't make a drop too large or too small, or pour one too many" {
@@ -58,7 +61,7 @@ test "the help gives each color's balances, and keys do nothing behind it" {
   tab.press("d")
   tab.click("Back to the kitchen")
   wait(2s)
-  expect balances(tab) == "0 0 0 0 0 0 0"
+  expect balances(tab) == fresh_cups
 }
 
 test "D, Space and Z act once however long they're held, and an arrow repeats" {
@@ -76,8 +79,7 @@ test "D, Space and Z act once however long they're held, and an arrow repeats" {
 
 // Each has two drops poured and two left, so that any key has room to act twice.
 fn half_played(address: Str, browser: Str) -> BrowserTab {
-  tab = open_tab(address, browser: browser)
-  tab.set_frame_rate(2)
+  tab = open_slowly(address, browser: browser)
   pour(tab, [lemon(3, 27), soda(5, 29)])
   tab
 }

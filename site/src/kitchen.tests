@@ -1,6 +1,9 @@
 import test_tabs { BrowserTab, css, open_tab, wait }
 
-import ./playing { QuietSpeaker, aimed_mark, balances, colors, forecast, lemon, load, pour, soda }
+import ./playing {
+  QuietSpeaker, aimed_mark, balances, colors, forecast, fresh_cups, lemon, load, open_slowly, pour,
+  soda,
+}
 import ./speaker { Speaker }
 
 with test_tabs, Speaker = QuietSpeaker {}
@@ -17,7 +20,7 @@ test "a drop splits on the peg, and the cups change only when its pieces land" {
   // By now the six units have swerved to 48 left of the peg, and the two to 71 right of it.
   expect tab.count(css(".droplet[transform^='translate(252.0 ']", text: "6")) == 1
   expect tab.count(css(".droplet[transform^='translate(371.0 ']", text: "2")) == 1
-  expect balances(tab) == "0 0 0 0 0 0 0"
+  expect balances(tab) == fresh_cups
   wait(1s)
   expect tab.count(css(".falling .droplet")) == 0
   expect balances(tab) == "0 0 +6 +2 0 0 0"
@@ -71,7 +74,7 @@ test "a drop that's taken back in midair never lands" {
   tab.click(each("Undo", "Start over"))
   expect tab.count(css(".falling")) == 0
   wait(3s)
-  expect balances(tab) == "0 0 0 0 0 0 0" and tab.count(css(".tray .poured")) == 0
+  expect balances(tab) == fresh_cups and tab.count(css(".tray .poured")) == 0
 }
 
 test "a drop lands even if the tab was hidden while it fell" {
@@ -116,8 +119,7 @@ fn squeeze(tab: BrowserTab, trigger: Trigger) {
 test "however a drop is poured and shown, quick presses pour one, and a later press another" {
   set_time_limit(120s)
   trigger = each(Trigger.button, :letter, :space)
-  tab = open_tab("/?recipe=5")
-  tab.set_frame_rate(20)
+  tab = open_slowly("/?recipe=5", frame_rate: 20)
   if each(true, false) { tab.set_reduced_motion(true) }
 
   for _ in 0..3 {

@@ -11,6 +11,27 @@ pub QuietSpeaker is Speaker {
   fn play(self, _tone: Tone) {}
 }
 
+// A test that waits for many drops runs much faster with few frames a second.
+pub fn open_slowly(address: Str, browser: Str = "tab", frame_rate: Int = 2) -> BrowserTab {
+  tab = open_tab(address, browser: browser)
+  tab.set_frame_rate(frame_rate)
+  tab
+}
+
+// Looks at another tab, and then at this one again.
+pub fn switch_tabs(tab: BrowserTab) {
+  tab.hide()
+  tab.show()
+}
+
+// Loads another site, and then has Back wake the page from the browser's cache. A test's browser
+// has no such cache, so this sends the events that one would. test/back.mjs tries the real one.
+pub fn leave_site_and_wake(tab: BrowserTab, meanwhile: fn()) {
+  tab.fire_event(css(".kitchen"), "pagehide")
+  meanwhile()
+  tab.fire_event(css(".kitchen"), "pageshow")
+}
+
 pub fn aimed_mark(tab: BrowserTab) -> Int {
   tab.attribute(css("#picture"), "aria-valuenow")?.to_int() else panic("the dropper has no mark")
 }
@@ -81,6 +102,17 @@ pub fn tray(tab: BrowserTab) -> List<Text> { tab.texts(css(".tray .poured")) }
 // The stars of the win that's showing, or 0.
 pub fn stars(tab: BrowserTab) -> Int { tab.count(css(".victory .earned")) }
 
+// The best stars so far, which the recipe's card shows.
+pub fn stars_on_card(tab: BrowserTab) -> Int { tab.count(css(".recipe-card .earned")) }
+
+// The stars that the book shows for each of these recipes.
+pub fn stars_in_book(tab: BrowserTab, numbers: [Int]) -> List<Int> {
+  tab.click("Recipes")
+  earned = numbers.map(number => tab.count(css("dialog a[href='?recipe={number}'] .earned")))
+  tab.click("Close")
+  earned
+}
+
 pub fn book_total(tab: BrowserTab) -> Text {
   tab.click("Recipes")
   total = tab.texts(css(".total")).join("")
@@ -88,10 +120,9 @@ pub fn book_total(tab: BrowserTab) -> Text {
   total
 }
 
-pub fn open_slowly(address: Str) -> BrowserTab {
-  tab = open_tab(address)
-  tab.set_frame_rate(2)
-  tab
+pub fn open_from_book(tab: BrowserTab, number: Int) {
+  tab.click("Recipes")
+  tab.click(css("dialog a[href='?recipe={number}']"))
 }
 
 // The button for a drop in the tray, counting from 1.
@@ -107,10 +138,27 @@ pub fn offers_drops(tab: BrowserTab) -> Bool {
   tab.has_text(css(".recipe-card [role=status]"), "Undo brings the drops back.")
 }
 
+pub const fresh_cups = "0 0 0 0 0 0 0"
+
 pub fn balances(tab: BrowserTab) -> Text { tab.texts(css(".balance")).join(" ") }
 
 pub fn colors(tab: BrowserTab) -> Text {
   List
     .filled_by(7, place => shade_of(tab, ".cup[transform='translate({place * 100 + 50} 0)']"))
     .join(" ")
+}
+
+// The colors that the tags ask for.
+pub fn tags(tab: BrowserTab) -> Text { tab.texts(css(".order b")).join(" ") }
+
+// All the text that shows, what's in the dropper, and what can be done next.
+pub data Sight { text: Text, dropper: Drop, can_undo: Bool, invites_drag: Bool }
+
+pub fn sight_of(tab: BrowserTab) -> Sight {
+  Sight {
+    text: tab.screen(),
+    dropper: loaded(tab),
+    can_undo: tab.is_enabled("Undo"),
+    invites_drag: tab.is_visible(css(".cue")),
+  }
 }

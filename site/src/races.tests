@@ -1,10 +1,10 @@
 // Wins that come at the same moment. A browser has no lock on its storage, so each tab saves before
 // it has heard of the others, and the last write to each key is the one that stays. A test's tabs
 // hear at once, so here each has a browser of its own until `settle`.
-import test_tabs { BrowserTab, css, open_blank_tab }
+import test_tabs { BrowserTab, open_blank_tab }
 
 import ./attempts { Attempt, key_for }
-import ./playing { QuietSpeaker, book_total, lemon, pour, soda, stars }
+import ./playing { QuietSpeaker, book_total, lemon, pour, soda, stars, stars_in_book, switch_tabs }
 import ./pouring { Drop }
 import ./recipes { book }
 import ./speaker { Speaker }
@@ -77,8 +77,7 @@ test "two wins that didn't fit, and are tried again at the same moment, both kee
     tab.set_storage_full(true)
     pour(tab, [if place == 0 { lemon(10, 30) } else { lemon(12, 34) }])
     tab.set_storage_full(false)
-    tab.hide()
-    tab.show()
+    switch_tabs(tab)
   }
 
   expect_total_in_either_order(tabs, "6 of 54 stars")
@@ -101,11 +100,6 @@ fn Play.win(self, browser: Str, take contents: Contents) -> BrowserTab {
   attempt = Attempt { drops, was_hinted: @takes_hint }
   contents[key_for(book[@recipe - 1].title)] = attempt.to_saved() else panic("it's fresh")
   open_apart(browser, contents, @recipe)
-}
-
-fn expect_book(tab: BrowserTab, best: [Int]) {
-  tab.click("Recipes")
-  expect [1, 2, 3].map(number => tab.count(css("a[href='?recipe={number}'] .earned"))) == best
 }
 
 // The last tab to be opened stands for a visit after the winners have all closed, too soon to hear
@@ -131,8 +125,8 @@ test "however wins overlap, each recipe keeps the best stars that any tab has sh
     }
 
     contents = settle(tabs, contents)
-    for tab in tabs { expect_book(tab, best) }
+    for tab in tabs { expect stars_in_book(tab, [1, 2, 3]) == best }
   }
 
-  expect_book(open_apart("later", contents, 3), best)
+  expect stars_in_book(open_apart("later", contents, 3), [1, 2, 3]) == best
 }

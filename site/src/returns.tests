@@ -1,9 +1,11 @@
 // Plays generated visits to two recipes in two tabs, on the page and in a plain model. Each drop
 // has a size of its own, so one that's lost, moved or in the wrong puzzle shows. None of them can
 // win.
-import test_tabs { BrowserTab, css, open_tab, wait }
+import test_tabs { BrowserTab, open_tab, wait }
 
-import ./playing { QuietSpeaker, ask, lemon, load, open_slowly, pour, poured, soda, stars, tray }
+import ./playing {
+  QuietSpeaker, ask, lemon, load, open_from_book, open_slowly, pour, poured, soda, stars, tray,
+}
 import ./speaker { Speaker }
 
 with test_tabs, Speaker = QuietSpeaker {}
@@ -44,8 +46,7 @@ fn Player.take_step(edit self, step: Step, units: Int, edit kept: Map<Dish, List
     }
     :switch_recipe => {
       @dish = if @dish == :litmus { :rose } else { :litmus }
-      @tab.click("Recipes")
-      @tab.click(css("dialog a[href='?recipe={@dish.number}']"))
+      open_from_book(@tab, @dish.number)
     }
     :reload => @tab.reload()
   }

@@ -1,6 +1,6 @@
 import test_tabs { BrowserTab, css, open_blank_tab, open_tab, wait }
 
-import ./playing { QuietSpeaker, balances, book_total, lemon, load, pour, soda }
+import ./playing { QuietSpeaker, balances, book_total, fresh_cups, lemon, load, pour, soda, stars }
 import ./speaker { Speaker }
 
 with test_tabs, Speaker = QuietSpeaker {}
@@ -72,7 +72,7 @@ test "a win leaves just its own receipt, however many stars were saved before" {
 
 test "a damaged draft gives way to a fresh board" {
   tab = open_with(draft_key, each("soup", "7", `"00ff"`), address: "/?make")
-  expect tab.count(css(".peg")) == 10 and balances(tab) == "0 0 0 0 0 0 0"
+  expect tab.count(css(".peg")) == 10 and balances(tab) == fresh_cups
   pour(tab, [lemon(3, 5)])
   tab.reload()
   expect balances(tab) == "+3 0 0 0 0 0 0"
@@ -169,7 +169,7 @@ test "a win keeps what another tab saved, even if this one never heard of it" {
   tab = open_tab("/")
   tab.store(:local, progress_key, `{"best":{"Half and half":3,"Fountain":2}}`, is_heard: false)
   pour(tab, [lemon(4, 25), lemon(4, 35)])
-  expect tab.count(css(".victory .earned")) == 2
+  expect stars(tab) == 2
   expect tab.stored(:local, progress_key) == `{"best":{"Half and half":3,"Fountain":2}}`
 }
 

@@ -1,27 +1,14 @@
 // Leaving a puzzle, and coming back to it.
 import clock { FakeClock }
-import test_tabs { BrowserTab, css, open_tab, role, wait }
+import test_tabs { css, open_tab, role, wait }
 
 import ./playing {
-  QuietSpeaker, ask, balances, hint, lemon, load, loaded, open_slowly, pour, soda, stars, tray,
+  QuietSpeaker, ask, balances, fresh_cups, hint, leave_site_and_wake, lemon, load, loaded,
+  open_from_book, open_slowly, pour, soda, stars, stars_in_book, tray,
 }
 import ./speaker { Speaker }
 
 with test_tabs, Speaker = QuietSpeaker {}
-
-const fresh_cups = "0 0 0 0 0 0 0"
-
-fn open_from_book(tab: BrowserTab, number: Int) {
-  tab.click("Recipes")
-  tab.click(css("dialog a[href='?recipe={number}']"))
-}
-
-fn stars_in_book(tab: BrowserTab, number: Int) -> Int {
-  tab.click("Recipes")
-  earned = tab.count(css("dialog a[href='?recipe={number}'] .earned"))
-  tab.click("Close")
-  earned
-}
 
 test "a reload brings the drops back landed and silent, until they've won" {
   tab = open_slowly("/?recipe=18")
@@ -37,7 +24,7 @@ test "a reload brings the drops back landed and silent, until they've won" {
   pour(tab, [soda(10, 26)])
   expect stars(tab) == 3 and Speaker.play.calls.size >= tones + 4
   tab.reload()
-  expect balances(tab) == fresh_cups and stars_in_book(tab, 18) == 3
+  expect balances(tab) == fresh_cups and stars_in_book(tab, [18]) == [3]
 }
 
 test "each recipe has its own attempt, and the dropper opens as it always does" {
@@ -79,14 +66,14 @@ test "a winning drop that was left in the air wins on coming back, silently, and
   tab.click("Drop")
   tab.click("Make your own")
   wait(3s)
-  expect tray(tab).is_empty() and stars_in_book(tab, 5) == 0
+  expect tray(tab).is_empty() and stars_in_book(tab, [5]) == [0]
 
   tones = Speaker.play.calls.size
   open_from_book(tab, 5)
-  expect balances(tab) == "0 +4 +4 0 −4 −4 0" and stars(tab) == 3 and stars_in_book(tab, 5) == 3
+  expect balances(tab) == "0 +4 +4 0 −4 −4 0" and stars(tab) == 3 and stars_in_book(tab, [5]) == [3]
   expect Speaker.play.calls.size == tones
   tab.reload()
-  expect balances(tab) == fresh_cups and stars_in_book(tab, 5) == 3
+  expect balances(tab) == fresh_cups and stars_in_book(tab, [5]) == [3]
 }
 
 // The clock starts at noon UTC on January 9, 2027.
@@ -243,15 +230,12 @@ test "opening the special discards the attempts at earlier ones, and nothing els
   }
 }
 
-// A test's browser has no back/forward cache, so this sends the events that one would. The second
-// tab stands for the page that was loaded meanwhile.
+// The second tab stands for the page that was loaded meanwhile.
 test "a page that Back wakes from the browser's cache opens its puzzle again" {
   address = each("/?recipe=13", "/?special")
   tab = open_slowly(address)
   pour(tab, [soda(12, 12)])
-  tab.fire_event(css(".kitchen"), "pagehide")
-  pour(open_slowly(address), [soda(9, 56)])
-  tab.fire_event(css(".kitchen"), "pageshow")
+  leave_site_and_wake(tab, () => pour(open_slowly(address), [soda(9, 56)]))
   expect tray(tab) == ["−12 at 12", "−9 at 56"] and loaded(tab) == lemon(8, 28)
 }
 

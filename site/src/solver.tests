@@ -1,7 +1,5 @@
+import ./playing { lemon, soda }
 import ./recipes { book }
-
-fn lemon(units: Int, mark: Int) -> Drop { Drop { liquid: :lemon, units, mark } }
-fn soda(units: Int, mark: Int) -> Drop { Drop { liquid: :soda, units, mark } }
 
 test "of the drops that would do, the largest comes first, then lemon, then the lowest mark" {
   puzzle =

@@ -1,6 +1,6 @@
 import test_tabs { open_tab, wait }
 
-import ./playing { QuietSpeaker, lemon, pour, soda }
+import ./playing { QuietSpeaker, lemon, open_slowly, pour, soda }
 import ./pouring { Drop }
 
 with test_tabs, Speaker = QuietSpeaker {}
@@ -58,8 +58,7 @@ test "with or without motion, each drop is heard when it's poured, and not when 
     (lemon(8, 30), [plink, plop, plop], List.filled(4, fanfare_note)),
   )
 
-  tab = open_tab("/?recipe=1")
-  tab.set_frame_rate(20)
+  tab = open_slowly("/?recipe=1", frame_rate: 20)
   tab.set_reduced_motion(is_still)
   if is_muted { tab.click("Turn the sound off") }
   pour(tab, [drop])

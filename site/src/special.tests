@@ -2,7 +2,7 @@ import codec
 import sha256
 import test_tabs { css, open_blank_tab, open_tab, wait }
 
-import ./playing { QuietSpeaker, lemon, pour, soda }
+import ./playing { QuietSpeaker, lemon, pour, soda, stars_on_card, tags }
 import ./speaker { Speaker }
 import ./recipes
 
@@ -96,12 +96,12 @@ test "the special can be won, stays put at midnight, and is new the next day"
   tab = open_tab("/")
   tab.click("Today's special")
   expect tab.is_visible("March 1") and tab.count(css(".recipe-card .stars")) == 0
-  expect tab.texts(css(".order b")).join(" ") == "purple magenta blue green blue green green"
+  expect tags(tab) == "purple magenta blue green blue green green"
   pour(tab, puzzle_for(day("2027-03-01")).solution)
   expect tab.is_visible("Chef's kiss!")
   expect tab.stored(:local, "pink-purple-green.progress") == `{"best":{"Special of 2027-03-01":3}}`
   tab.reload()
-  expect tab.count(css(".recipe-card .earned")) == 3
+  expect stars_on_card(tab) == 3
 
   wait(24h)
   expect tab.is_visible("March 1")

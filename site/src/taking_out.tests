@@ -1,7 +1,9 @@
 // Taking any drop out of the tray.
 import test_tabs { css, open_tab, wait }
 
-import ./playing { QuietSpeaker, balances, lemon, load, loaded, offers_drops, pour, poured, soda }
+import ./playing {
+  QuietSpeaker, balances, lemon, load, loaded, offers_drops, open_slowly, pour, poured, soda, stars,
+}
 import ./speaker { Speaker }
 
 with test_tabs, Speaker = QuietSpeaker {}
@@ -10,9 +12,7 @@ test "each of the keys 1 to 5 takes out its drop, and leaves the cups as if it w
   set_time_limit(120s)
   drops = [lemon(3, 27), soda(5, 29), lemon(7, 30), soda(2, 26), lemon(1, 28)]
   place = each(0..5)
-  (tab, other) = (open_tab("/?recipe=18"), open_tab("/?recipe=18"))
-  for it in [tab, other] { it.set_frame_rate(2) }
-
+  (tab, other) = (open_slowly("/?recipe=18"), open_slowly("/?recipe=18"))
   pour(tab, drops)
   tab.press("{place + 1}")
   pour(other, drops.filter(drop => drop != drops[place]))
@@ -51,6 +51,6 @@ test "if the cups match once a drop is out, that's a win with the drops that rem
   tab = open_tab("/?recipe=5")
   pour(tab, [lemon(8, 20), lemon(4, 60), soda(8, 50)])
   tab.press("2")
-  expect tab.is_visible("You made it in 2 drops.") and tab.count(css(".victory .earned")) == 3
+  expect tab.is_visible("You made it in 2 drops.") and stars(tab) == 3
   expect tab.stored(:local, "pink-purple-green.progress") == `{"best":{"Sweet and sour":3}}`
 }

@@ -1,11 +1,12 @@
 import test_tabs { BrowserTab, css, open_blank_tab, open_tab, wait }
 
-import ./playing { QuietSpeaker, ask, balances, hold, lemon, loaded, pour, poured, soda, tray_drop }
+import ./playing {
+  QuietSpeaker, ask, balances, hold, lemon, loaded, open_slowly, pour, poured, soda, tray,
+  tray_drop,
+}
 import ./speaker { Speaker }
 
 with test_tabs, Speaker = QuietSpeaker {}
-
-fn tray(tab: BrowserTab) -> List<Text> { tab.texts(css(".tray .poured")) }
 
 test "every kind of puzzle shows each drop's size and mark, on a button that takes it out" {
   tab = open_tab(each("/?recipe=18", "/?special", "/?puzzle=0000000000100000000001010a1e"))
@@ -18,8 +19,7 @@ test "every kind of puzzle shows each drop's size and mark, on a button that tak
 
 test "a double click takes one drop out of the workshop, in both tabs and for good" {
   set_time_limit(120s)
-  (first, second) = (open_tab("/?make"), open_tab("/?make"))
-  first.set_frame_rate(2)
+  (first, second) = (open_slowly("/?make"), open_tab("/?make"))
   pour(first, [lemon(12, 34), soda(5, 10), soda(7, 60)])
   before = first.screen()
   first.press("4")
@@ -69,8 +69,7 @@ test "of three equal drops, any double press takes out one, and a later press an
 
 test "a double press that wins doesn't go on to press what the win puts in the tray's place" {
   set_time_limit(120s)
-  tab = open_tab("/?recipe=5")
-  tab.set_frame_rate(2)
+  tab = open_slowly("/?recipe=5")
   tab.resize(390, 900)
   pour(tab, [soda(4, 28), lemon(8, 20), soda(8, 50)])
   press_twice(tab, tray_drop(1), each(Press.double_click, :held_enter, :held_space))
@@ -79,8 +78,7 @@ test "a double press that wins doesn't go on to press what the win puts in the t
 
 test "from 320 px up, a full tray's drops are in one row, and each is large enough for a finger" {
   set_time_limit(120s)
-  tab = open_tab("/?recipe=18")
-  tab.set_frame_rate(2)
+  tab = open_slowly("/?recipe=18")
   pour(tab, [soda(12, 28); 5])
   for width in [320, 390, 800] {
     tab.resize(width, 800)
@@ -92,8 +90,7 @@ test "from 320 px up, a full tray's drops are in one row, and each is large enou
 
 test "in a small window, a double click pours nothing when the hint's going makes the page scroll" {
   set_time_limit(120s)
-  tab = open_tab("/?recipe=18")
-  tab.set_frame_rate(2)
+  tab = open_slowly("/?recipe=18")
   tab.resize(320, 640)
   pour(tab, [soda(12, 28); 3])
   ask(tab)

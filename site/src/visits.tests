@@ -1,8 +1,11 @@
 // Plays generated visits to the first recipe, on the page and in a plain model of README.md's
 // rules. Every drop here hits the peg squarely, so the two middle cups share one balance.
-import test_tabs { BrowserTab, css, open_tab, wait }
+import test_tabs { BrowserTab, wait }
 
-import ./playing { QuietSpeaker, balances, hint, lemon, load, offers_drops, soda }
+import ./playing {
+  QuietSpeaker, balances, hint, lemon, load, offers_drops, open_slowly, pour, soda, stars,
+  stars_on_card,
+}
 import ./speaker { Speaker }
 
 with test_tabs, Speaker = QuietSpeaker {}
@@ -122,8 +125,7 @@ fn take_step(tab: BrowserTab, edit model: Model, step: Step) {
 }
 
 fn expect_page_follows_model(steps: [Step]) {
-  tab = open_tab("/?recipe=1")
-  tab.set_frame_rate(2)
+  tab = open_slowly("/?recipe=1")
   var model = Model {}
   for step in steps {
     take_step(tab, edit model, step)
@@ -131,8 +133,8 @@ fn expect_page_follows_model(steps: [Step]) {
     landed = model.poured[..model.poured.size - (if model.is_falling { 1 } else { 0 })].sum()
     middle = if landed > 0 { "+{landed}" } else if landed < 0 { "−{-landed}" } else { "0" }
     expect balances(tab) == "0 0 {middle} {middle} 0 0 0"
-    expect tab.count(css(".victory .earned")) == model.stars()
-    expect tab.count(css(".recipe-card .earned")) == model.best
+    expect stars(tab) == model.stars()
+    expect stars_on_card(tab) == model.best
     expect offers_drops(tab) == not model.cleared.is_empty()
     expect (hint(tab) != "") == model.shows_hint
     if model.stars() == 0 {

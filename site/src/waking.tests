@@ -1,26 +1,15 @@
 // Back from another site wakes the page from the browser's cache, with its vars as they were.
-import test_tabs { BrowserTab, css, wait }
+import test_tabs { wait }
 
 import ./playing {
-  QuietSpeaker, ask, balances, hint, lemon, loaded, open_slowly, pour, soda, stars, tray,
+  QuietSpeaker, ask, balances, fresh_cups, hint, leave_site_and_wake, lemon, open_slowly, pour,
+  sight_of, soda, stars, switch_tabs, tray,
 }
-import ./pouring { Drop }
 import ./speaker { Speaker }
 
 with test_tabs, Speaker = QuietSpeaker {}
 
 const friends_puzzle = "/?puzzle=0020005000a80154000004000205000205010241010241"
-
-// A test's browser has no such cache, so this sends the events that one would. test/back.mjs tries
-// the real one.
-fn leave_and_come_back(tab: BrowserTab) {
-  for event in ["pagehide", "pageshow"] { tab.fire_event(css(".kitchen"), event) }
-}
-
-fn switch_tabs(tab: BrowserTab) {
-  tab.hide()
-  tab.show()
-}
 
 test "a friend's puzzle forgets its drops and its hint on leaving, but not on switching tabs" {
   tab = open_slowly(friends_puzzle)
@@ -32,8 +21,8 @@ test "a friend's puzzle forgets its drops and its hint on leaving, but not on sw
   switch_tabs(tab)
   expect tray(tab) == ["+5 at 5"] and hint(tab) != ""
 
-  leave_and_come_back(tab)
-  expect balances(tab) == "0 0 0 0 0 0 0" and tab.is_visible("Hint (costs a star)")
+  leave_site_and_wake(tab, () => {})
+  expect balances(tab) == fresh_cups and tab.is_visible("Hint (costs a star)")
   pour(tab, [lemon(5, 5), soda(12, 61)])
   expect balances(tab) == "+5 0 0 0 0 0 −12" and stars(tab) == 3
 }
@@ -41,13 +30,13 @@ test "a friend's puzzle forgets its drops and its hint on leaving, but not on sw
 test "leaving the workshop keeps its drops, but ends the offer of cleared ones" {
   tab = open_slowly("/?make")
   pour(tab, [lemon(12, 34)])
-  leave_and_come_back(tab)
+  leave_site_and_wake(tab, () => {})
   expect tray(tab) == ["+12 at 34"]
 
   tab.click("Start over")
   switch_tabs(tab)
   expect tab.is_enabled("Undo")
-  leave_and_come_back(tab)
+  leave_site_and_wake(tab, () => {})
   expect tray(tab).is_empty() and tab.is_disabled("Undo")
 }
 
@@ -61,10 +50,6 @@ table Screen | address: Str {
 // `tinker` takes a hint, or starts moving the workshop's pegs.
 type Step = pour | aim | tinker | undo | start_over
 type Steps = List<Step> where it.size <= 4
-
-fn sight_of(tab: BrowserTab) -> (Text, Drop, Bool) {
-  (tab.screen(), loaded(tab), tab.is_enabled("Undo"))
-}
 
 test "on every screen, waking leaves just what a reload would, and switching tabs leaves it all" (
   screen: Screen,
@@ -91,7 +76,7 @@ test "on every screen, waking leaves just what a reload would, and switching tab
   switch_tabs(tab)
   expect sight_of(tab) == before
 
-  leave_and_come_back(tab)
+  leave_site_and_wake(tab, () => {})
   woken = sight_of(tab)
   tab.reload()
   expect woken == sight_of(tab)

@@ -1,8 +1,8 @@
 // Plays generated visits in two tabs, while the storage fills and empties. Whenever a tab wins or
 // is left and there's room, its stars must be saved, and none that were saved may be lost.
-import test_tabs { BrowserTab, open_tab }
+import test_tabs { BrowserTab }
 
-import ./playing { QuietSpeaker, pour }
+import ./playing { QuietSpeaker, open_slowly, pour, switch_tabs }
 import ./progress { Progress }
 import ./recipes { book }
 import ./speaker { Speaker }
@@ -17,8 +17,7 @@ type Steps = List<Step> where it.size <= 6
 data Player { tab: BrowserTab, recipe: Int, earned: Int = 0 }
 
 fn Player.new(recipe: Int) -> Player {
-  tab = open_tab("/?recipe={recipe + 1}")
-  tab.set_frame_rate(1)
+  tab = open_slowly("/?recipe={recipe + 1}", frame_rate: 1)
   Player { tab, recipe }
 }
 
@@ -41,10 +40,7 @@ fn expect_storage_follows_model(is_same_recipe: Bool, steps: [Step]) {
 
     edit player = players[Int(who)]
     match step {
-      :look_away(_) => {
-        player.tab.hide()
-        player.tab.show()
-      }
+      :look_away(_) => switch_tabs(player.tab)
       :reload(_) => player.tab.reload()
       else => player.win(step is :win_with_hint(_))
     }

@@ -1,6 +1,6 @@
 import test_tabs { css, open_tab, wait }
 
-import ./playing { QuietSpeaker, balances, lemon, load, pour, soda }
+import ./playing { QuietSpeaker, balances, fresh_cups, lemon, load, pour, soda, tags, tray }
 import ./speaker { Speaker }
 
 with test_tabs, Speaker = QuietSpeaker {}
@@ -14,7 +14,7 @@ test "moving a peg recolors the cups, even while a drop is falling" {
   wait(100ms)
   tab.click("Peg in row 5, hole 1")
   expect balances(tab) == "+4 +4 0 0 0 0 0" and tab.count(css(".falling")) == 0
-  expect tab.texts(css(".order b")).join(" ") == "pink pink purple purple purple purple purple"
+  expect tags(tab) == "pink pink purple purple purple purple purple"
   tab.click("Peg in row 5, hole 1")
   expect balances(tab) == "0 +8 0 0 0 0 0"
 }
@@ -42,8 +42,8 @@ test "a copied link gives a friend the same pegs and colors, and fresh cups" {
   (site, some(query)) = (tab.copied() else "").cut('?') else panic("the link has no query")
   expect site.starts_with("http")
   friend = open_tab("/?{query}", browser: "friend")
-  expect friend.texts(css(".order b")).join(" ") == "pink pink purple purple purple purple blue"
-  expect friend.count(css(".peg")) == 11 and balances(friend) == "0 0 0 0 0 0 0"
+  expect tags(friend) == "pink pink purple purple purple purple blue"
+  expect friend.count(css(".peg")) == 11 and balances(friend) == fresh_cups
   pour(friend, [soda(1, 65), lemon(12, 10)])
   expect friend.is_visible("Chef's kiss!")
 }
@@ -58,7 +58,7 @@ test "a draft is still there after trying it, and after a reload" {
   tab.back()
   expect balances(tab) == "+4 +4 0 0 0 0 0"
   tab.reload()
-  expect balances(tab) == "+4 +4 0 0 0 0 0" and tab.texts(css(".tray .poured")) == ["+8 at 10"]
+  expect balances(tab) == "+4 +4 0 0 0 0 0" and tray(tab) == ["+8 at 10"]
 }
 
 test "pressing a peg in the picture pulls that peg out" {
