@@ -4,6 +4,9 @@ import assert from "node:assert/strict";
 
 import { withChromium } from "./support/chromium.mjs";
 
+// A friend's puzzle on recipe 7's board, which asks for pink in the first cup and green in the last.
+const friendsParFour = "?puzzle=0020005000a80154000004000205000205010241010241";
+
 // The same server is another site by this name. Without the cache, the wait for a waking fails.
 async function leaveAndComeBack(tab) {
   await tab.run((elsewhere) => {
@@ -17,7 +20,7 @@ async function leaveAndComeBack(tab) {
 }
 
 await withChromium(async (open) => {
-  const friends = await open("?puzzle=0020005000a80154000004000205000205010241010241");
+  const friends = await open(friendsParFour);
   await friends.pour("lemon", 5, 5);
   await friends.click(".hints .ghost");
   await leaveAndComeBack(friends);

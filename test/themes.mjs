@@ -7,6 +7,9 @@ import { withChromium } from "./support/chromium.mjs";
 const shades = { pink: "255 133 173", magenta: "199 42 156", purple: "99 50 173", blue: "35 114 221", green: "47 207 165" };
 const firstPattern = ["purple", "purple", "pink", "pink", "purple", "purple", "purple"];
 
+// A friend's puzzle on recipe 1's board, made with 10 units of soda at mark 30.
+const friendsParOne = "?puzzle=0000000000100000000001010a1e";
+
 // WCAG's ratio, by which 3 is enough for a shape to be seen.
 function contrast(...colors) {
   const [one, other] = colors.map((color) => {
@@ -63,7 +66,7 @@ async function checkMeanings(tab, scope) {
 async function checkEveryScreen(tab) {
   const best = { "Half and half": 3, "Three ways": 1, "Litmus test": 2 };
   await tab.run((text) => localStorage.setItem("pink-purple-green.progress", text), JSON.stringify({ best }));
-  for (const address of ["?special", "?make", "?puzzle=0000000000100000000001010a1e", "?recipe=9"]) {
+  for (const address of ["?special", "?make", friendsParOne, "?recipe=9"]) {
     await tab.visit(address);
     await checkMeanings(tab, "main");
   }

@@ -6,6 +6,7 @@ import ./playing {
 }
 import ./recipes { book }
 import ./speaker { Speaker }
+import ./storage_keys { progress_key }
 
 with test_tabs, Speaker = QuietSpeaker {}
 
@@ -65,7 +66,7 @@ test "each place in a tab's history goes on showing the recipe that it first sho
       :win_elsewhere => {
         made += 1
         results = book[..made].map(recipe => "\"{recipe.title}\":3").join(",")
-        tab.store(:local, "pink-purple-green.progress", `{"best":{` + results + `}}`)
+        tab.store(:local, progress_key, `{"best":{` + results + `}}`)
       }
       :open(vague) => {
         tab.visit(vague.address)

@@ -1,6 +1,6 @@
 import test_tabs { css, open_tab, wait }
 
-import ./playing { QuietSpeaker, balances, fresh_cups, lemon, pour, soda, tags }
+import ./playing { QuietSpeaker, balances, fresh_cups, friends_par_one, lemon, pour, soda, tags }
 import ./speaker { Speaker }
 
 with test_tabs, Speaker = QuietSpeaker {}
@@ -38,7 +38,7 @@ test "leaving while a drop falls doesn't carry it to the next board" {
 }
 
 test "a friend's link opens their puzzle, and winning it saves nothing" {
-  tab = open_tab("/?puzzle=0000000000100000000001010a1e")
+  tab = open_tab(friends_par_one)
   expect tags(tab) == "purple purple green green purple purple purple"
   pour(tab, [soda(8, 30)])
   expect tab.is_visible("Chef's kiss!") and tab.stored_keys(:local).is_empty()

@@ -2,10 +2,11 @@
 import test_tabs { css, open_tab, wait }
 
 import ./playing {
-  QuietSpeaker, balances, fresh_cups, lemon, load, loaded, offers_drops, open_slowly, pour, poured,
-  soda, stars,
+  QuietSpeaker, balances, fresh_cups, friends_par_one, lemon, load, loaded, offers_drops,
+  open_slowly, pour, poured, soda, stars,
 }
 import ./speaker { Speaker }
+import ./storage_keys { attempt_key, draft_key, one_peg_draft, progress_key }
 
 with test_tabs, Speaker = QuietSpeaker {}
 
@@ -78,11 +79,11 @@ test "a drop that was cleared in midair comes back landed, and its hint still co
   tab.click("Start over")
   wait(3s)
   expect balances(tab) == fresh_cups
-  expect tab.stored_keys(:local) == ["pink-purple-green.attempt.Half and half"]
+  expect tab.stored_keys(:local) == [attempt_key("Half and half")]
 
   tab.click("Undo")
   expect balances(tab) == "0 0 +5 +5 0 0 0" and stars(tab) == 2
-  expect tab.stored(:local, "pink-purple-green.progress") == `{"best":{"Half and half":2}}`
+  expect tab.stored(:local, progress_key) == `{"best":{"Half and half":2}}`
 }
 
 test "a hidden tab's offer ends with another tab's drop, even one that's taken back" {
@@ -97,8 +98,7 @@ test "a hidden tab's offer ends with another tab's drop, even one that's taken b
 }
 
 test "a tab that never heard of another's drop shows it, and doesn't bring its own back over it" {
-  draft_key = "pink-purple-green.draft"
-  theirs = `"0000000000100000000001000a1e"`
+  theirs = one_peg_draft
   tab = open_tab("/?make")
   pour(tab, [soda(5, 10)])
   is_missed_first = each(true, false)
@@ -124,7 +124,7 @@ test "with full storage, Undo still brings the workshop's drops back" {
 }
 
 test "every kind of puzzle offers its drops, until its screen is left" {
-  tab = open_tab(each("/?recipe=18", "/?special", "/?puzzle=0000000000100000000001010a1e"))
+  tab = open_tab(each("/?recipe=18", "/?special", friends_par_one))
   pour(tab, [lemon(8, 28)])
   for key in ["r", "z"] { tab.press(key) }
   expect poured(tab) == "+8"

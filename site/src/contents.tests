@@ -2,6 +2,7 @@ import test_tabs { css, open_tab }
 
 import ./playing { QuietSpeaker, book_total, lemon, pour, soda, stars_in_book }
 import ./speaker { Speaker }
+import ./storage_keys { progress_key }
 
 with test_tabs, Speaker = QuietSpeaker {}
 
@@ -31,7 +32,7 @@ test "the book keeps the best stars for each recipe, after a reload and in anoth
 
 test "saved progress that makes no sense is ignored" {
   tab = open_tab("/")
-  tab.store(:local, "pink-purple-green.progress", each("soup", `{"best":{"Fountain":99}}`))
+  tab.store(:local, progress_key, each("soup", `{"best":{"Fountain":99}}`))
   tab.reload()
   tab.click("Recipes")
   expect tab.is_visible("0 of 54 stars")

@@ -1,6 +1,6 @@
 import test_tabs { BrowserTab, css, open_tab, wait }
 
-import ./playing { QuietSpeaker, ask, open_slowly, pour, soda }
+import ./playing { QuietSpeaker, ask, friends_par_one, open_slowly, pour, soda }
 import ./speaker { Speaker }
 
 with test_tabs, Speaker = QuietSpeaker {}
@@ -47,7 +47,7 @@ test "from 320 px up, all that's in the panel keeps the same margin on both side
 
 test "the hints and the way on from a win keep those margins too" {
   set_time_limit(120s)
-  tab = open_slowly(each("/?recipe=18", "/?special", "/?puzzle=0000000000100000000001010a1e"))
+  tab = open_slowly(each("/?recipe=18", "/?special", friends_par_one))
   while not tab.is_visible(css(".victory")) {
     ask(tab)
     if tab.has_text(css(".hints"), "1 drop to go") { expect_even_margins(tab) }

@@ -5,6 +5,7 @@ import ./playing {
   tags,
 }
 import ./speaker { Speaker }
+import ./storage_keys { progress_key }
 
 with test_tabs, Speaker = QuietSpeaker {}
 
@@ -50,7 +51,7 @@ test "cups that only match partway through a fall don't win" {
   expect tab.count(css(".victory")) == 0
   wait(2s)
   expect balances(tab) == "−1 −1 −1 −2 −1 −4 −2" and tab.count(css(".victory")) == 0
-  expect tab.stored(:local, "pink-purple-green.progress") is none
+  expect tab.stored(:local, progress_key) is none
 }
 
 test "every recipe can be won on the page with its own drops, and leads to the next" {
@@ -61,7 +62,7 @@ test "every recipe can be won on the page with its own drops, and leads to the n
   expect tab.count(css(".peg")) == recipe.puzzle.board.pegs.size
   pour(tab, recipe.puzzle.solution)
   expect colors(tab) == tags(tab) and tab.is_visible("Chef's kiss!")
-  expect tab.stored(:local, "pink-purple-green.progress") == `{"best":{"` + recipe.title + `":3}}`
+  expect tab.stored(:local, progress_key) == `{"best":{"` + recipe.title + `":3}}`
 
   tab.click(css(".victory a"))
   expect tab.texts(css("h2")) == [recipes.book.get(index + 1)?.title else "Today's special"]

@@ -1,8 +1,8 @@
 import test_tabs { BrowserTab, css, open_tab, wait }
 
 import ./playing {
-  QuietSpeaker, ask, balances, forecast, fresh_cups, hint, lemon, load, loaded, open_slowly, pour,
-  soda, stars, tray_drop,
+  QuietSpeaker, ask, balances, forecast, fresh_cups, friends_par_four, hint, lemon, load, loaded,
+  open_slowly, pour, soda, stars, tray_drop,
 }
 import ./speaker { Speaker }
 
@@ -132,7 +132,7 @@ test "the hints repair a full tray on the last recipe, and find three drops to g
 }
 
 test "a friend's repeated drop counts twice, and a hint may find a win that's under par" {
-  tab = open_slowly("/?puzzle=0020005000a80154000004000205000205010241010241")
+  tab = open_slowly(friends_par_four)
   pour(tab, [lemon(2, 5)])
   follow(tab, "Lemon juice, 2 units at mark 5", 3)
   tab.click("Start over")

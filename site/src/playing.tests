@@ -11,6 +11,13 @@ pub QuietSpeaker is Speaker {
   fn play(self, _tone: Tone) {}
 }
 
+// A friend's puzzle on recipe 1's board, made with 10 units of soda at mark 30.
+pub const friends_par_one = "/?puzzle=0000000000100000000001010a1e"
+
+// A friend's puzzle on recipe 7's board, made with 2 units of lemon at mark 5, twice, and 2 of soda
+// at mark 65, twice. Those miss every peg, so two larger drops can win it too.
+pub const friends_par_four = "/?puzzle=0020005000a80154000004000205000205010241010241"
+
 // A test that waits for many drops runs much faster with few frames a second.
 pub fn open_slowly(address: Str, browser: Str = "tab", frame_rate: Int = 2) -> BrowserTab {
   tab = open_tab(address, browser: browser)

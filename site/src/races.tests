@@ -3,11 +3,12 @@
 // hear at once, so here each has a browser of its own until `settle`.
 import test_tabs { BrowserTab, open_blank_tab }
 
-import ./attempts { Attempt, key_for }
+import ./attempts { Attempt }
 import ./playing { QuietSpeaker, book_total, lemon, pour, soda, stars, stars_in_book, switch_tabs }
 import ./pouring { Drop }
 import ./recipes { book }
 import ./speaker { Speaker }
+import ./storage_keys { attempt_key, progress_key }
 
 with test_tabs, Speaker = QuietSpeaker {}
 
@@ -98,7 +99,7 @@ fn Play.win(self, browser: Str, take contents: Contents) -> BrowserTab {
   }
 
   attempt = Attempt { drops, was_hinted: @takes_hint }
-  contents[key_for(book[@recipe - 1].title)] = attempt.to_saved() else panic("it's fresh")
+  contents[attempt_key(book[@recipe - 1].title)] = attempt.to_saved() else panic("it's fresh")
   open_apart(browser, contents, @recipe)
 }
 
@@ -111,7 +112,7 @@ test "however wins overlap, each recipe keeps the best stars that any tab has sh
   set_time_limit(120s)
   var contents = Contents(), best = [0; 3]
   if has_older_stars {
-    contents["pink-purple-green.progress"] = `{"best":{"Half and half":2,"Three ways":1}}`
+    contents[progress_key] = `{"best":{"Half and half":2,"Three ways":1}}`
     best = [2, 0, 1]
   }
 

@@ -1,20 +1,12 @@
-import test_tabs { BrowserTab, css, open_blank_tab, open_tab, wait }
+import test_tabs { css, open_tab, wait }
 
 import ./playing { QuietSpeaker, balances, book_total, fresh_cups, lemon, load, pour, soda, stars }
 import ./speaker { Speaker }
+import ./storage_keys {
+  draft_key, muted_key, not_saved, one_peg_draft, open_with, progress_key, receipt_key,
+}
 
 with test_tabs, Speaker = QuietSpeaker {}
-
-const progress_key = "pink-purple-green.progress"
-const draft_key = "pink-purple-green.draft"
-const not_saved = "Your changes couldn't be saved on this device."
-
-fn open_with(key: Str, text: Str, address: Str = "/") -> BrowserTab {
-  tab = open_blank_tab()
-  tab.store(:local, key, text)
-  tab.visit(address)
-  tab
-}
 
 test "stars from an earlier visit are read, and a special's don't count toward the book" {
   tab = open_with(
@@ -57,7 +49,7 @@ test "a name that's saved twice keeps its better result, and costs the others no
 test "a receipt counts without the list of results, unless it makes no sense" {
   tab = open_with(progress_key, "soup")
   for name in ["2.Fountain", "1.Fountain", "4.Gingham", "0.Gingham", "Watermelon", "3.", ""] {
-    tab.store(:local, "pink-purple-green.won.{name}", "1")
+    tab.store(:local, receipt_key(name), "1")
   }
 
   tab.reload()
@@ -67,7 +59,7 @@ test "a receipt counts without the list of results, unless it makes no sense" {
 test "a win leaves just its own receipt, however many stars were saved before" {
   tab = open_with(progress_key, `{"best":{"Fountain":2,"Gingham":3}}`)
   pour(tab, [lemon(8, 30)])
-  expect tab.stored_keys(:local) == [progress_key, "pink-purple-green.won.3.Half and half"]
+  expect tab.stored_keys(:local) == [progress_key, receipt_key("3.Half and half")]
 }
 
 test "a damaged draft gives way to a fresh board" {
@@ -79,7 +71,7 @@ test "a damaged draft gives way to a fresh board" {
 }
 
 test "a tab that never heard of another's draft shows it, and doesn't save over it" {
-  theirs = `"0000000000100000000001000a1e"`
+  theirs = one_peg_draft
   tab = open_tab("/")
   tab.store(:local, draft_key, theirs, is_heard: false)
   tab.click("Make your own")
@@ -97,7 +89,7 @@ test "just looking at the workshop saves nothing, so full storage isn't complain
 }
 
 test "a damaged choice of sound leaves the sound on, and it can still be turned off" {
-  tab = open_with("pink-purple-green.muted", "soup")
+  tab = open_with(muted_key, "soup")
   tab.click("Turn the sound off")
   tab.reload()
   expect tab.is_visible("Turn the sound on")

@@ -3,10 +3,11 @@ import clock { FakeClock }
 import test_tabs { css, open_tab, role, wait }
 
 import ./playing {
-  QuietSpeaker, ask, balances, fresh_cups, hint, leave_site_and_wake, lemon, load, loaded,
-  open_from_book, open_slowly, pour, soda, stars, stars_in_book, tray,
+  QuietSpeaker, ask, balances, fresh_cups, friends_par_four, hint, leave_site_and_wake, lemon, load,
+  loaded, open_from_book, open_slowly, pour, soda, stars, stars_in_book, tray,
 }
 import ./speaker { Speaker }
+import ./storage_keys { attempt_key, not_saved }
 
 with test_tabs, Speaker = QuietSpeaker {}
 
@@ -96,7 +97,7 @@ test "two tabs go on with their own drops, and a third opens with those that cha
 }
 
 test "a friend's puzzle keeps nothing" {
-  tab = open_slowly("/?puzzle=0020005000a80154000004000205000205010241010241")
+  tab = open_slowly(friends_par_four)
   pour(tab, [lemon(5, 5)])
   ask(tab)
   expect balances(tab) == "+5 0 0 0 0 0 0" and tab.stored_keys(:local).is_empty()
@@ -125,7 +126,7 @@ test "a damaged attempt opens as fresh cups, and costs the others nothing" {
   open_from_book(tab, 1)
   drop = `{"liquid":"lemon","units":4,"mark":25}`
   too_many = `{"was_hinted":false,"drops":[` + "{drop},{drop},{drop}]\}"
-  tab.store(:local, "pink-purple-green.attempt.Half and half", each("soup", `{"drops":[`, too_many))
+  tab.store(:local, attempt_key("Half and half"), each("soup", `{"drops":[`, too_many))
   tab.reload()
   expect balances(tab) == fresh_cups and tab.is_disabled("Undo")
 
@@ -135,8 +136,6 @@ test "a damaged attempt opens as fresh cups, and costs the others nothing" {
   open_from_book(tab, 13)
   expect tray(tab) == ["−12 at 12"]
 }
-
-const not_saved = "Your changes couldn't be saved on this device."
 
 test "with full storage, the player is told, and the attempt lasts for the visit" {
   tab = open_slowly("/?recipe=13")
@@ -224,8 +223,7 @@ test "opening the special discards the attempts at earlier ones, and nothing els
   for day in 1..=3 {
     tab.click("Today's special")
     pour(tab, [lemon(day, 28)])
-    expect tab.stored_keys(:local)
-      == (others + ["pink-purple-green.attempt.Special of 2027-03-0{day}"]).sorted()
+    expect tab.stored_keys(:local) == (others + [attempt_key("Special of 2027-03-0{day}")]).sorted()
     wait(24h)
   }
 }

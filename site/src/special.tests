@@ -5,6 +5,7 @@ import test_tabs { css, open_blank_tab, open_tab, wait }
 import ./playing { QuietSpeaker, lemon, pour, soda, stars_on_card, tags }
 import ./speaker { Speaker }
 import ./recipes
+import ./storage_keys { progress_key }
 
 fn day(text: Str) -> Date { Date.parse(text) else panic("that isn't a date") }
 
@@ -99,7 +100,7 @@ test "the special can be won, stays put at midnight, and is new the next day"
   expect tags(tab) == "purple magenta blue green blue green green"
   pour(tab, puzzle_for(day("2027-03-01")).solution)
   expect tab.is_visible("Chef's kiss!")
-  expect tab.stored(:local, "pink-purple-green.progress") == `{"best":{"Special of 2027-03-01":3}}`
+  expect tab.stored(:local, progress_key) == `{"best":{"Special of 2027-03-01":3}}`
   tab.reload()
   expect stars_on_card(tab) == 3
 
@@ -118,5 +119,5 @@ test "in a tab that was left open overnight, Today's special leads to the new da
   expect tab.is_visible("March 2") and tab.count(css(".poured")) == 0
 
   pour(tab, puzzle_for(day("2027-03-02")).solution)
-  expect tab.stored(:local, "pink-purple-green.progress") == `{"best":{"Special of 2027-03-02":3}}`
+  expect tab.stored(:local, progress_key) == `{"best":{"Special of 2027-03-02":3}}`
 }

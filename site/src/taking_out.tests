@@ -5,6 +5,7 @@ import ./playing {
   QuietSpeaker, balances, lemon, load, loaded, offers_drops, open_slowly, pour, poured, soda, stars,
 }
 import ./speaker { Speaker }
+import ./storage_keys { progress_key }
 
 with test_tabs, Speaker = QuietSpeaker {}
 
@@ -52,5 +53,5 @@ test "if the cups match once a drop is out, that's a win with the drops that rem
   pour(tab, [lemon(8, 20), lemon(4, 60), soda(8, 50)])
   tab.press("2")
   expect tab.is_visible("You made it in 2 drops.") and stars(tab) == 3
-  expect tab.stored(:local, "pink-purple-green.progress") == `{"best":{"Sweet and sour":3}}`
+  expect tab.stored(:local, progress_key) == `{"best":{"Sweet and sour":3}}`
 }

@@ -1,15 +1,15 @@
 import test_tabs { BrowserTab, css, open_blank_tab, open_tab, wait }
 
 import ./playing {
-  QuietSpeaker, ask, balances, hold, lemon, loaded, open_slowly, pour, poured, soda, tray,
-  tray_drop,
+  QuietSpeaker, ask, balances, friends_par_one, hold, lemon, loaded, open_slowly, pour, poured,
+  soda, tray, tray_drop,
 }
 import ./speaker { Speaker }
 
 with test_tabs, Speaker = QuietSpeaker {}
 
 test "every kind of puzzle shows each drop's size and mark, on a button that takes it out" {
-  tab = open_tab(each("/?recipe=18", "/?special", "/?puzzle=0000000000100000000001010a1e"))
+  tab = open_tab(each("/?recipe=18", "/?special", friends_par_one))
   pour(tab, [lemon(1, 27), soda(12, 33)])
   expect tray(tab) == ["+1 at 27", "−12 at 33"]
   tab.click("Take out drop 1: Lemon juice, 1 unit at mark 27")

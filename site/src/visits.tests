@@ -7,6 +7,7 @@ import ./playing {
   stars_on_card,
 }
 import ./speaker { Speaker }
+import ./storage_keys { progress_key }
 
 with test_tabs, Speaker = QuietSpeaker {}
 
@@ -141,7 +142,7 @@ fn expect_page_follows_model(steps: [Step]) {
       expect tab.is_disabled("Undo") == (model.poured.is_empty() and model.cleared.is_empty())
     }
 
-    saved = tab.stored(:local, "pink-purple-green.progress")
+    saved = tab.stored(:local, progress_key)
     expect saved
       == if model.best > 0 { "\{\"best\":\{\"Half and half\":{model.best}\}\}" } else { none }
   }

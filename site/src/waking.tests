@@ -2,17 +2,15 @@
 import test_tabs { wait }
 
 import ./playing {
-  QuietSpeaker, ask, balances, fresh_cups, hint, leave_site_and_wake, lemon, open_slowly, pour,
-  sight_of, soda, stars, switch_tabs, tray,
+  QuietSpeaker, ask, balances, fresh_cups, friends_par_four, hint, leave_site_and_wake, lemon,
+  open_slowly, pour, sight_of, soda, stars, switch_tabs, tray,
 }
 import ./speaker { Speaker }
 
 with test_tabs, Speaker = QuietSpeaker {}
 
-const friends_puzzle = "/?puzzle=0020005000a80154000004000205000205010241010241"
-
 test "a friend's puzzle forgets its drops and its hint on leaving, but not on switching tabs" {
-  tab = open_slowly(friends_puzzle)
+  tab = open_slowly(friends_par_four)
 
   // After a "pagehide", the page can't reach a test's speaker. test/back.mjs has the sound on.
   tab.click("Turn the sound off")
@@ -44,7 +42,7 @@ table Screen | address: Str {
   recipe     | "/?recipe=13"
   special    | "/?special"
   workshop   | "/?make"
-  friends    | friends_puzzle
+  friends    | friends_par_four
 }
 
 // `tinker` takes a hint, or starts moving the workshop's pegs.

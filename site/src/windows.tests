@@ -1,7 +1,7 @@
 // The board and the Drop button have to be on the screen together, or a drop can't be watched.
 import test_tabs { BoundingBox, BrowserTab, css }
 
-import ./playing { QuietSpeaker, balances, lemon, open_slowly, pour, soda }
+import ./playing { QuietSpeaker, balances, friends_par_one, lemon, open_slowly, pour, soda }
 import ./speaker { Speaker }
 
 with test_tabs, Speaker = QuietSpeaker {}
@@ -61,15 +61,7 @@ const heights = [360, 450, 543, 544, 639, 798, 1023]
 // The first recipe has the longest advice, and the last has the largest tray.
 test "in any window that's wider than it is tall, every kind of board fits with its Drop button" {
   set_time_limit(120s)
-  tab = open_slowly(
-    each(
-      "/?recipe=1",
-      "/?recipe=18",
-      "/?special",
-      "/?make",
-      "/?puzzle=0000000000100000000001010a1e",
-    )
-  )
+  tab = open_slowly(each("/?recipe=1", "/?recipe=18", "/?special", "/?make", friends_par_one))
 
   for width in widths {
     for height in heights.filter(it => it < width) { expect_all_in_sight(tab, width, height) }

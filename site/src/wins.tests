@@ -6,6 +6,7 @@ import ./playing { QuietSpeaker, open_slowly, pour, switch_tabs }
 import ./progress { Progress }
 import ./recipes { book }
 import ./speaker { Speaker }
+import ./storage_keys { progress_key }
 
 with test_tabs, Speaker = QuietSpeaker {}
 
@@ -51,7 +52,7 @@ fn expect_storage_follows_model(is_same_recipe: Bool, steps: [Step]) {
 
     if step is :reload(_) { player.earned = 0 }
 
-    text = player.tab.stored(:local, "pink-purple-green.progress") else "\{\}"
+    text = player.tab.stored(:local, progress_key) else "\{\}"
     stored = Progress.from_saved(text) else panic("the saved stars can't be read")
     for index, stars in best { expect stored.stars_of(book[index].title) == stars }
   }
