@@ -1,12 +1,84 @@
-// Plays generated visits to the workshop in two tabs. There's one draft, so each tab has to show
-// all that has been done to it in either. Only the offer to bring back cleared drops is a tab's
-// own.
-import test_tabs { BrowserTab, css, wait }
+// The workshop's draft, which the browser saves and every tab shares.
+import test_tabs { BrowserTab, css, open_tab, wait }
 
-import ./playing { QuietSpeaker, offers_drops, open_slowly, pour }
+import ./playing {
+  QuietSpeaker, balances, fresh_cups, lemon, offers_drops, open_slowly, pour, soda, tray,
+}
 import ./speaker { Speaker }
+import ./storage_keys { draft_key, not_saved, one_peg_draft, open_with }
 
 with test_tabs, Speaker = QuietSpeaker {}
+
+test "a damaged draft gives way to a fresh board" {
+  tab = open_with(draft_key, each("soup", "7", `"00ff"`), address: "/?make")
+  expect tab.count(css(".peg")) == 10 and balances(tab) == fresh_cups
+  pour(tab, [lemon(3, 5)])
+  tab.reload()
+  expect balances(tab) == "+3 0 0 0 0 0 0"
+}
+
+test "a tab that never heard of another's draft shows it, and doesn't save over it" {
+  theirs = one_peg_draft
+  tab = open_tab("/")
+  tab.store(:local, draft_key, theirs, is_heard: false)
+  tab.click("Make your own")
+  expect tab.stored(:local, draft_key) == theirs
+
+  pour(tab, [soda(1, 65)])
+  expect tab.stored(:local, draft_key) == theirs and balances(tab) == "0 0 +5 +5 0 0 0"
+}
+
+test "just looking at the workshop saves nothing, so full storage isn't complained of" {
+  tab = open_tab("/")
+  tab.set_storage_full(each(true, false))
+  tab.click("Make your own")
+  expect not tab.is_visible(not_saved) and tab.stored_keys(:local).is_empty()
+}
+
+test "with full storage, a draft can still be tried, and is saved by an edit once there's room" {
+  tab = open_tab("/")
+  tab.set_storage_full(true)
+  tab.click("Make your own")
+  pour(tab, [lemon(3, 5)])
+  expect tab.is_visible(not_saved)
+  tab.click("Try it")
+  tab.back()
+  expect balances(tab) == "+3 0 0 0 0 0 0"
+
+  tab.set_storage_full(false)
+  pour(tab, [soda(1, 65)])
+  tab.reload()
+  expect balances(tab) == "+3 0 0 0 0 0 −1"
+}
+
+test "a draft is still there after trying it, and after a reload" {
+  tab = open_tab("/?make")
+  tab.click("Move pegs")
+  tab.click("Peg in row 5, hole 1")
+  pour(tab, [lemon(8, 10)])
+  tab.click("Try it")
+  expect tab.texts(css("h2")) == ["Homemade"]
+  tab.back()
+  expect balances(tab) == "+4 +4 0 0 0 0 0"
+  tab.reload()
+  expect balances(tab) == "+4 +4 0 0 0 0 0" and tray(tab) == ["+8 at 10"]
+}
+
+test "a workshop that was left open doesn't erase the board that another tab made" {
+  forgotten = open_tab("/?make")
+  tab = open_tab("/?make")
+  tab.click("Move pegs")
+  tab.click("Peg in row 5, hole 1")
+  pour(tab, [lemon(8, 10)])
+
+  pour(forgotten, [soda(1, 65)])
+  tab.reload()
+  expect balances(tab) == "+4 +4 0 0 0 0 −1"
+}
+
+// The rest plays generated visits to the workshop in two tabs. There's one draft, so each tab has
+// to show all that has been done to it in either. Only the offer to bring back cleared drops is a
+// tab's own.
 
 // Holes in the bottom row, which starts empty. No two of them are neighbors.
 table Socket | label: Str              | center: Str {

@@ -2,6 +2,7 @@ import test_tabs { open_tab, wait }
 
 import ./playing { QuietSpeaker, lemon, open_slowly, pour, soda }
 import ./pouring { Drop }
+import ./storage_keys { muted_key, open_with }
 
 with test_tabs, Speaker = QuietSpeaker {}
 
@@ -21,6 +22,13 @@ test "the sound stays off after a reload, until it's turned on again" {
   tab.click("Turn the sound on")
   pour(tab, [lemon(1, 15)])
   expect Speaker.play.calls.size == 1
+}
+
+test "a damaged choice of sound leaves the sound on, and it can still be turned off" {
+  tab = open_with(muted_key, "soup")
+  tab.click("Turn the sound off")
+  tab.reload()
+  expect tab.is_visible("Turn the sound on")
 }
 
 test "with less motion a drop makes one plop, and it's the sound's own switch that silences it" {

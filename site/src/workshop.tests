@@ -1,6 +1,6 @@
 import test_tabs { css, open_tab, wait }
 
-import ./playing { QuietSpeaker, balances, fresh_cups, lemon, load, pour, soda, tags, tray }
+import ./playing { QuietSpeaker, balances, fresh_cups, lemon, load, pour, soda, tags }
 import ./speaker { Speaker }
 
 with test_tabs, Speaker = QuietSpeaker {}
@@ -48,19 +48,6 @@ test "a copied link gives a friend the same pegs and colors, and fresh cups" {
   expect friend.is_visible("Chef's kiss!")
 }
 
-test "a draft is still there after trying it, and after a reload" {
-  tab = open_tab("/?make")
-  tab.click("Move pegs")
-  tab.click("Peg in row 5, hole 1")
-  pour(tab, [lemon(8, 10)])
-  tab.click("Try it")
-  expect tab.texts(css("h2")) == ["Homemade"]
-  tab.back()
-  expect balances(tab) == "+4 +4 0 0 0 0 0"
-  tab.reload()
-  expect balances(tab) == "+4 +4 0 0 0 0 0" and tray(tab) == ["+8 at 10"]
-}
-
 test "pressing a peg in the picture pulls that peg out" {
   tab = open_tab("/?make")
   tab.click("Move pegs")
@@ -70,16 +57,4 @@ test "pressing a peg in the picture pulls that peg out" {
   expect (peg.y + peg.height / 2.0).is_near(button.y + button.height / 2.0, 1.0)
   tab.click("Peg in row 4, hole 9")
   expect tab.count(css(".peg")) == 9 and tab.count(css(".peg[transform='translate(500 436)']")) == 0
-}
-
-test "a workshop that was left open doesn't erase the board that another tab made" {
-  forgotten = open_tab("/?make")
-  tab = open_tab("/?make")
-  tab.click("Move pegs")
-  tab.click("Peg in row 5, hole 1")
-  pour(tab, [lemon(8, 10)])
-
-  pour(forgotten, [soda(1, 65)])
-  tab.reload()
-  expect balances(tab) == "+4 +4 0 0 0 0 −1"
 }

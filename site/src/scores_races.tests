@@ -84,8 +84,8 @@ test "two wins that didn't fit, and are tried again at the same moment, both kee
   expect_total_in_either_order(tabs, "6 of 54 stars")
 }
 
-type Recipe = Int where 1 <= it <= 2
-data Play { recipe: Recipe, takes_hint: Bool, uses_spare: Bool }
+type RecipeNumber = Int where 1 <= it <= 2
+data Play { recipe: RecipeNumber, takes_hint: Bool, uses_spare: Bool }
 type Round = List<Play> where 1 <= it.size <= 3
 type Rounds = List<Round> where 1 <= it.size <= 2
 

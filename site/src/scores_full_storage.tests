@@ -1,14 +1,62 @@
-// Plays generated visits in two tabs, while the storage fills and empties. Whenever a tab wins or
-// is left and there's room, its stars must be saved, and none that were saved may be lost.
-import test_tabs { BrowserTab }
+// Stars that are won while the browser's storage is full.
+import test_tabs { BrowserTab, open_tab }
 
-import ./playing { QuietSpeaker, open_slowly, pour, switch_tabs }
+import ./playing { QuietSpeaker, book_total, lemon, open_slowly, pour, soda, switch_tabs }
 import ./progress { Progress }
 import ./recipes { book }
 import ./speaker { Speaker }
-import ./storage_keys { progress_key }
+import ./storage_keys { not_saved, open_with, progress_key }
 
 with test_tabs, Speaker = QuietSpeaker {}
+
+test "with full storage, a win counts for this visit, the player is told, and no stars are lost" {
+  tab = open_with(progress_key, `{"best":{"Fountain":2}}`)
+  tab.set_storage_full(true)
+  pour(tab, [lemon(8, 30)])
+  expect tab.is_visible("Chef's kiss!") and tab.is_visible(not_saved)
+  expect book_total(tab) == "5 of 54 stars"
+  tab.reload()
+  expect book_total(tab) == "2 of 54 stars"
+}
+
+test "a win that didn't fit is saved with the next one, once there's room" {
+  tab = open_tab("/")
+  tab.set_storage_full(true)
+  pour(tab, [lemon(8, 30)])
+  expect tab.is_visible(not_saved) and tab.stored(:local, progress_key) is none
+
+  tab.set_storage_full(false)
+  tab.click("Next recipe")
+  pour(tab, [soda(9, 37)])
+  expect not tab.is_visible(not_saved)
+  expect tab.stored(:local, progress_key) == `{"best":{"Half and half":3,"Just a shaving":3}}`
+}
+
+test "a tab whose win didn't fit goes on saving after another tab has won" {
+  tab = open_tab("/")
+  tab.set_storage_full(true)
+  pour(tab, [lemon(8, 30)])
+  tab.set_storage_full(false)
+  pour(open_tab("/?recipe=3"), [lemon(7, 32)])
+
+  tab.click("Next recipe")
+  pour(tab, [soda(9, 37)])
+  expect not tab.is_visible(not_saved)
+  tab.reload()
+  expect book_total(tab) == "9 of 54 stars"
+}
+
+test "a win that didn't fit is saved on leaving, if there's room by then" {
+  tab = open_tab("/")
+  tab.set_storage_full(true)
+  pour(tab, [lemon(8, 30)])
+  tab.set_storage_full(false)
+  if each(true, false) { tab.hide() } else { tab.reload() }
+  expect tab.stored(:local, progress_key) == `{"best":{"Half and half":3}}`
+}
+
+// The rest plays generated visits in two tabs, while the storage fills and empties. Whenever a tab
+// wins or is left and there's room, its stars must be saved, and none that were saved may be lost.
 
 type Tab = first | second
 type Step = win(Tab) | win_with_hint(Tab) | look_away(Tab) | reload(Tab) | fill | make_room
