@@ -1,6 +1,6 @@
-import test_tabs { css, open_tab, wait }
+import test_tabs { css, open_tab }
 
-import ./playing { QuietSpeaker, balances, fresh_cups, friends_par_one, lemon, pour, soda, tags }
+import ./playing { QuietSpeaker, friends_par_one, lemon, pour, soda, tags }
 import ./speaker { Speaker }
 
 with test_tabs, Speaker = QuietSpeaker {}
@@ -25,16 +25,6 @@ test "the page opens at the first recipe that hasn't been made" {
 test "an address that names no recipe opens the book where it was left" {
   tab = open_tab(each("/?recipe=0", "/?recipe=19", "/?recipe=soup"))
   expect tab.texts(css("h2")) == ["Half and half"]
-}
-
-test "leaving while a drop falls doesn't carry it to the next board" {
-  tab = open_tab("/")
-  pour(tab, [lemon(8, 30)])
-  tab.click("Next recipe")
-  tab.click("Drop")
-  tab.back()
-  wait(3s)
-  expect tab.texts(css("h2")) == ["Half and half"] and balances(tab) == fresh_cups
 }
 
 test "a friend's link opens their puzzle, and winning it saves nothing" {

@@ -53,17 +53,6 @@ test "the size slider keeps its own arrow keys" {
   expect aimed_mark(tab) == 28 and tab.is_visible("9 units")
 }
 
-test "the help gives each color's balances, and keys do nothing behind it" {
-  tab = open_tab("/")
-  tab.click("How to play")
-  expect tab.texts(css(".scale li"))
-    == ["pink ≥ +4", "magenta +1 to +3", "purple 0", "blue −1 to −3", "green ≤ −4"]
-  tab.press("d")
-  tab.click("Back to the kitchen")
-  wait(2s)
-  expect balances(tab) == fresh_cups
-}
-
 test "D, Space and Z act once however long they're held, and an arrow repeats" {
   tab = open_tab("/?recipe=13")
   hold(tab, "d", 30, 200ms)
@@ -101,12 +90,4 @@ test "holding any key is the same as pressing it once, unless it's an arrow" {
   }
 
   expect poured(held) == poured(pressed) and loaded(held) == loaded(pressed)
-}
-
-test "the help explains taking a drop out, its keys and the hints" {
-  tab = open_tab("/")
-  tab.click("How to play")
-  for words in ["Press any drop in the tray", "Take out drop 5", "It starts from your drops"] {
-    expect tab.has_text(css(".help"), words)
-  }
 }

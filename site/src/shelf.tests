@@ -1,92 +1,15 @@
-// Leaving a puzzle, and coming back to it.
-import clock { FakeClock }
-import test_tabs { css, open_tab, role, wait }
+// Which attempt stays saved when there are two tabs, when storage is damaged or full, and when the
+// day changes. leaving.tests has what one tab finds on coming back.
+import test_tabs { BrowserTab, open_tab, role, wait }
 
 import ./playing {
-  QuietSpeaker, ask, balances, fresh_cups, friends_par_four, hint, leave_site_and_wake, lemon, load,
-  loaded, open_from_book, open_slowly, pour, soda, stars, stars_in_book, tray,
+  QuietSpeaker, ask, balances, fresh_cups, lemon, load, open_from_book, open_slowly, pour, poured,
+  soda, stars, tray,
 }
 import ./speaker { Speaker }
 import ./storage_keys { attempt_key, not_saved }
 
 with test_tabs, Speaker = QuietSpeaker {}
-
-test "a reload brings the drops back landed and silent, until they've won" {
-  tab = open_slowly("/?recipe=18")
-  pour(tab, [lemon(10, 12), soda(11, 41), lemon(12, 56)])
-  tones = Speaker.play.calls.size
-  tab.reload()
-  expect tray(tab) == ["+10 at 12", "−11 at 41", "+12 at 56"]
-  expect balances(tab) == "+6 0 +4 −6 +4 −4 +7"
-  expect tab.texts(css(".verdict")) == ["6 of 7 match, with 2 drops left."]
-  wait(3s)
-  expect Speaker.play.calls.size == tones
-
-  pour(tab, [soda(10, 26)])
-  expect stars(tab) == 3 and Speaker.play.calls.size >= tones + 4
-  tab.reload()
-  expect balances(tab) == fresh_cups and stars_in_book(tab, [18]) == [3]
-}
-
-test "each recipe has its own attempt, and the dropper opens as it always does" {
-  tab = open_slowly("/?recipe=13")
-  pour(tab, [soda(12, 12)])
-  open_from_book(tab, 9)
-  expect balances(tab) == fresh_cups
-  pour(tab, [lemon(10, 17)])
-  tab.back()
-  expect balances(tab) == "−7 −2 −3 0 0 0 0" and loaded(tab) == lemon(8, 28)
-  open_from_book(tab, 9)
-  expect balances(tab) == "+2 +5 +2 +1 0 0 0"
-}
-
-test "a drop that's taken out stays out, and cleared drops can't be brought back after a reload" {
-  tab = open_slowly("/?recipe=9")
-  pour(tab, [lemon(10, 17), soda(10, 54)])
-  tab.press("1")
-  tab.reload()
-  expect tray(tab) == ["−10 at 54"] and balances(tab) == "0 0 0 −1 −1 −4 −4"
-  tab.click("Start over")
-  tab.reload()
-  expect balances(tab) == fresh_cups and tab.is_disabled("Undo")
-}
-
-test "a full tray comes back full, and Undo takes back its last drop" {
-  tab = open_slowly("/?recipe=5")
-  pour(tab, [lemon(9, 20), lemon(8, 20), lemon(4, 60)])
-  tab.reload()
-  expect balances(tab) == "0 +8 +9 0 0 +4 0" and tab.is_disabled("No drops left")
-  tab.click("Undo")
-  expect balances(tab) == "0 +8 +9 0 0 0 0" and loaded(tab) == lemon(4, 60)
-}
-
-test "a winning drop that was left in the air wins on coming back, silently, and just once" {
-  tab = open_slowly("/?recipe=5")
-  pour(tab, [lemon(8, 20)])
-  load(tab, soda(8, 50))
-  tab.click("Drop")
-  tab.click("Make your own")
-  wait(3s)
-  expect tray(tab).is_empty() and stars_in_book(tab, [5]) == [0]
-
-  tones = Speaker.play.calls.size
-  open_from_book(tab, 5)
-  expect balances(tab) == "0 +4 +4 0 −4 −4 0" and stars(tab) == 3 and stars_in_book(tab, [5]) == [3]
-  expect Speaker.play.calls.size == tones
-  tab.reload()
-  expect balances(tab) == fresh_cups and stars_in_book(tab, [5]) == [3]
-}
-
-// The clock starts at noon UTC on January 9, 2027.
-test "the special is kept for its day" with Clock = FakeClock { ms: 1_799_496_000_000 } {
-  tab = open_slowly("/?special")
-  pour(tab, [lemon(12, 34)])
-  tab.reload()
-  expect tab.is_visible("January 9") and balances(tab) == "0 0 0 +12 0 0 0"
-  wait(24h)
-  if each(true, false) { tab.reload() } else { tab.click("Today's special") }
-  expect tab.is_visible("January 10") and balances(tab) == fresh_cups
-}
 
 test "two tabs go on with their own drops, and a third opens with those that changed last" {
   (first, second) = (open_slowly("/?recipe=13"), open_slowly("/?recipe=13"))
@@ -96,28 +19,29 @@ test "two tabs go on with their own drops, and a third opens with those that cha
   expect tray(open_tab("/?recipe=13")) == ["−9 at 56"]
 }
 
-test "a friend's puzzle keeps nothing" {
-  tab = open_slowly(friends_par_four)
-  pour(tab, [lemon(5, 5)])
-  ask(tab)
-  expect balances(tab) == "+5 0 0 0 0 0 0" and tab.stored_keys(:local).is_empty()
-  tab.reload()
-  expect balances(tab) == fresh_cups and tab.is_visible("Hint (costs a star)")
+test "a first hint is a change, but asking again isn't, and nor is leaving a win" {
+  (first, second) = (open_slowly("/?recipe=5"), open_slowly("/?recipe=5"))
+  pour(first, [lemon(8, 20)])
+  pour(second, [soda(1, 28)])
+  ask(first)
+  expect tray(open_tab("/?recipe=5")) == ["+8 at 20"]
+  pour(second, [soda(2, 28)])
+  ask(first)
+  expect tray(open_tab("/?recipe=5")) == ["−1 at 28", "−2 at 28"]
+
+  pour(first, [soda(8, 50)])
+  expect stars(first) == 2 and tray(open_tab("/?recipe=5")).is_empty()
+  second.click("Undo")
+  first.reload()
+  expect tray(first) == ["−1 at 28"] and first.is_visible("Hint (costs a star)")
 }
 
-test "a hint still costs its star after a reload, but not after leaving the win" {
-  tab = open_slowly("/?recipe=5")
-  pour(tab, [lemon(8, 20)])
-  ask(tab)
-  tab.reload()
-  expect hint(tab) == "" and loaded(tab) == lemon(8, 28) and tab.is_visible("Another hint")
-  pour(tab, [soda(8, 50)])
-  expect stars(tab) == 2
-
-  if each(true, false) { tab.click("Play again") }
-  tab.reload()
-  pour(tab, [lemon(8, 20), soda(8, 50)])
-  expect stars(tab) == 3
+test "two tabs whose drops fall together on different recipes both keep them" {
+  tabs = [open_slowly("/?recipe=9"), open_slowly("/?recipe=13")]
+  load(tabs[1], soda(5, 28))
+  for tab in tabs { tab.click("Drop") }
+  for tab in tabs { tab.reload() }
+  expect tabs.map(tab => poured(tab)) == ["+8", "−5"]
 }
 
 test "a damaged attempt opens as fresh cups, and costs the others nothing" {
@@ -228,17 +152,81 @@ test "opening the special discards the attempts at earlier ones, and nothing els
   }
 }
 
-// The second tab stands for the page that was loaded meanwhile.
-test "a page that Back wakes from the browser's cache opens its puzzle again" {
-  address = each("/?recipe=13", "/?special")
-  tab = open_slowly(address)
-  pour(tab, [soda(12, 12)])
-  leave_site_and_wake(tab, () => pour(open_slowly(address), [soda(9, 56)]))
-  expect tray(tab) == ["−12 at 12", "−9 at 56"] and loaded(tab) == lemon(8, 28)
+// The rest plays generated visits to two recipes in two tabs, on the page and in a plain model.
+// Each drop has a size of its own, so one that's lost, moved or in the wrong puzzle shows. None of
+// them can win.
+
+table Dish | number: Int | allowed: Int {
+  litmus   | 9           | 3
+  rose     | 13          | 4
 }
 
-test "How to play says that attempts are kept" {
-  tab = open_tab("/")
-  tab.click("How to play")
-  expect tab.has_text(css(".help"), "Your browser keeps your unfinished attempt at each recipe")
+type Step = pour | undo | take_out_first | start_over | switch_recipe | reload
+data Turn { is_second_tab: Bool, step: Step }
+type Turns = List<Turn> where it.size <= 10
+
+data Player { tab: BrowserTab, dish: Dish, tray: List<Text> = [], cleared: List<Text> = [] }
+
+// `kept` has the tray that changed last for each dish.
+fn Player.take_step(edit self, step: Step, units: Int, edit kept: Map<Dish, List<Text>>) {
+  before = copy @tray
+  match step {
+    :pour => {
+      @tab.type("Size", "{units}")
+      @tab.press("d")
+      wait(3s)
+      if @tray.size < @dish.allowed { @tray.push("+{units}") }
+      @cleared = []
+    }
+    :undo => {
+      @tab.press("z")
+      if @tray.is_empty() { @tray = replace(edit @cleared, []) } else { _ = @tray.pop() }
+    }
+    :take_out_first => {
+      @tab.press("1")
+      if not @tray.is_empty() { _ = @tray.remove(0) }
+    }
+    :start_over => {
+      @tab.press("r")
+      if not @tray.is_empty() { @cleared = replace(edit @tray, []) }
+    }
+    :switch_recipe => {
+      @dish = if @dish == :litmus { :rose } else { :litmus }
+      open_from_book(@tab, @dish.number)
+    }
+    :reload => @tab.reload()
+  }
+
+  if step is :switch_recipe | :reload {
+    @tray = kept.get(@dish) else []
+    @cleared = []
+  } else if @tray != before {
+    kept[@dish] = @tray
+  }
+}
+
+fn expect_tabs_follow_model(turns: [Turn]) {
+  var players = List.filled_by(2, _ => Player { tab: open_slowly("/?recipe=13"), dish: :rose })
+  var kept = Map<Dish, List<Text>>()
+  for at, turn in turns {
+    players[if turn.is_second_tab { 1 } else { 0 }].take_step(turn.step, at + 1, edit kept)
+    for player in players { expect poured(player.tab) == player.tray.join(" ") }
+  }
+
+  for dish in Dish.all {
+    players[0].tab.visit("/?recipe={dish.number}")
+    expect poured(players[0].tab) == (kept.get(dish) else []).join(" ")
+  }
+}
+
+test "each tab has its own drops, and a recipe opens with those that changed last" (turns: Turns) {
+  set_time_limit(120s)
+  expect_tabs_follow_model(turns)
+}
+
+test "a press that changes nothing in one tab leaves the other's attempt saved" {
+  expect_tabs_follow_model([
+    Turn { is_second_tab: false, step: :pour },
+    Turn { is_second_tab: true, step: each(Step.undo, :take_out_first, :start_over, :reload) },
+  ])
 }
