@@ -1,5 +1,5 @@
 // Which recipe an address shows, as the player reloads and moves through the tab's history.
-import test_tabs { BrowserTab, css }
+import test_tabs { BrowserTab, css, open_tab }
 
 import ./playing {
   QuietSpeaker, balances, fresh_cups, lemon, open_from_book, open_slowly, pour, stars_on_card, tray,
@@ -11,6 +11,19 @@ import ./storage_keys { progress_key }
 with test_tabs, Speaker = QuietSpeaker {}
 
 fn series(tab: BrowserTab) -> Text { tab.texts(css("hgroup p")).join("") }
+
+test "the page opens at the first recipe that hasn't been made" {
+  tab = open_tab("/")
+  pour(tab, [lemon(8, 30)])
+  expect tab.texts(css("h2")) == ["Half and half"]
+  tab.visit("/")
+  expect tab.texts(css("hgroup > *")) == ["Recipe 2 of 18", "Just a shaving"]
+}
+
+test "an address that names no recipe opens the book where it was left" {
+  tab = open_tab(each("/?recipe=0", "/?recipe=19", "/?recipe=soup"))
+  expect tab.texts(css("h2")) == ["Half and half"]
+}
 
 test "a reload keeps the recipe that the plain address chose, and its drop" {
   tab = open_slowly("/")

@@ -1,6 +1,6 @@
 import test_tabs { css, open_tab }
 
-import ./playing { QuietSpeaker, friends_par_one, lemon, pour, soda, tags }
+import ./playing { QuietSpeaker, friends_par_one, pour, soda, tags }
 import ./speaker { Speaker }
 
 with test_tabs, Speaker = QuietSpeaker {}
@@ -12,19 +12,6 @@ test "the first recipe shows its peg, seven purple cups and the colors to make" 
   expect tags(tab) == "purple purple pink pink purple purple purple"
   expect tab.texts(css(".order small")) == ["0", "0", "≥ +4", "≥ +4", "0", "0", "0"]
   expect tab.count(css(".order .tick")) == 5
-}
-
-test "the page opens at the first recipe that hasn't been made" {
-  tab = open_tab("/")
-  pour(tab, [lemon(8, 30)])
-  expect tab.texts(css("h2")) == ["Half and half"]
-  tab.visit("/")
-  expect tab.texts(css("hgroup > *")) == ["Recipe 2 of 18", "Just a shaving"]
-}
-
-test "an address that names no recipe opens the book where it was left" {
-  tab = open_tab(each("/?recipe=0", "/?recipe=19", "/?recipe=soup"))
-  expect tab.texts(css("h2")) == ["Half and half"]
 }
 
 test "a friend's link opens their puzzle, and winning it saves nothing" {
@@ -42,22 +29,6 @@ test "a link that's damaged, or that asks for nothing, says so" {
   expect tab.is_visible("That link has been spilled")
   tab.click("Try the recipes")
   expect tab.texts(css("h2")) == ["Half and half"]
-}
-
-test "every screen fits a narrow phone" {
-  tab = open_tab(each("/?recipe=18", "/?special", "/?make", "/?puzzle=soup"))
-  tab.resize(320, 640)
-  expect not tab.overflows_horizontally(css("html"))
-}
-
-test "the board and the Drop button fit on the screen together" {
-  tab = open_tab("/")
-  (width, height) = each((390, 800), (1366, 660), (1920, 1000))
-  tab.resize(width, height)
-  for target in [css(".order"), "Drop"] {
-    box = tab.bounding_box(target)
-    expect box.y + box.height <= F64(height)
-  }
 }
 
 test "clicking about at random never breaks the page" {

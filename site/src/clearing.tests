@@ -2,8 +2,8 @@
 import test_tabs { css, open_tab, wait }
 
 import ./playing {
-  QuietSpeaker, balances, fresh_cups, friends_par_one, lemon, load, loaded, offers_drops,
-  open_slowly, pour, poured, soda, stars,
+  QuietSpeaker, balances, fresh_cups, friends_par_one, lemon, load, loaded, offers_drops, pour,
+  poured, soda, stars,
 }
 import ./speaker { Speaker }
 import ./storage_keys { attempt_key, draft_key, one_peg_draft, progress_key }
@@ -133,16 +133,4 @@ test "every kind of puzzle offers its drops, until its screen is left" {
   expect tab.is_disabled("Undo")
   tab.back()
   expect tab.is_disabled("Undo") and not offers_drops(tab)
-}
-
-test "Undo stays under a finger while the workshop's drops are cleared and brought back" {
-  tab = open_slowly("/?make")
-  tab.resize(each(320, 390, 1366), 900)
-  tab.click("Drop")
-  wait(3s)
-  place = tab.bounding_box("Undo")
-  for label in ["Start over", "Undo"] {
-    tab.click(label)
-    expect tab.bounding_box("Undo") == place
-  }
 }

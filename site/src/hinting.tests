@@ -100,8 +100,8 @@ fn follow_hints(puzzle: Puzzle, mine: [Drop]) -> List<Hint> {
 }
 
 // A player's drop is often one of the cook's, or a mark away from one.
-type Attempt = cooks(index: u8) | nearly(index: u8) | other(Drop)
-type Attempts = List<Attempt> where it.size <= 5
+type Choice = cooks(index: u8) | nearly(index: u8) | other(Drop)
+type Choices = List<Choice> where it.size <= 5
 type UpToThree = List<Drop> where 1 <= it.size <= 3
 type UpToFour = List<Drop> where 1 <= it.size <= 4
 
@@ -112,8 +112,8 @@ fn board_with(pegs: [Hole]) -> Pegboard {
   board
 }
 
-fn drops_of(puzzle: Puzzle, attempts: [Attempt]) -> List<Drop> {
-  attempts[..min(attempts.size, puzzle.par() + 1)].map(attempt => match attempt {
+fn drops_of(puzzle: Puzzle, choices: [Choice]) -> List<Drop> {
+  choices[..min(choices.size, puzzle.par() + 1)].map(choice => match choice {
     :cooks(index) => puzzle.solution[Int(index) % puzzle.par()]
     :nearly(index) => {
       drop = puzzle.solution[Int(index) % puzzle.par()]
@@ -126,34 +126,30 @@ fn drops_of(puzzle: Puzzle, attempts: [Attempt]) -> List<Drop> {
 test "on any board, the hint is the model's" (
   pegs: List<Hole>,
   cooks: UpToThree,
-  attempts: Attempts,
+  choices: Choices,
 ) {
   set_time_limit(120s)
   puzzle = Puzzle.of(board_with(pegs), cooks) else return
-  mine = drops_of(puzzle, attempts)
+  mine = drops_of(puzzle, choices)
   expect hint_for(puzzle, mine) == Model(puzzle).hint(mine)
 }
 
 // With a single peg there are few enough outcomes for the model to try every three of them.
-test "with a par of four, the hint is the model's" (
-  peg: Hole,
-  cooks: [Drop; 4],
-  attempts: Attempts,
-) {
+test "with a par of four, the hint is the model's" (peg: Hole, cooks: [Drop; 4], choices: Choices) {
   set_time_limit(120s)
   puzzle = Puzzle.of(board_with([peg]), cooks) else return
-  mine = drops_of(puzzle, attempts)
+  mine = drops_of(puzzle, choices)
   expect hint_for(puzzle, mine) == Model(puzzle).hint(mine)
 }
 
 test "whatever was poured, the hints win two stars, and count down to the last drop" (
   pegs: List<Hole>,
   cooks: UpToFour,
-  attempts: Attempts,
+  choices: Choices,
 ) {
   set_time_limit(120s)
   puzzle = Puzzle.of(board_with(pegs), cooks) else return
-  hints = follow_hints(puzzle, drops_of(puzzle, attempts))
+  hints = follow_hints(puzzle, drops_of(puzzle, choices))
   for at, hint in hints {
     if hint is :pour(_, to_go) { expect to_go == hints.size - at }
   }

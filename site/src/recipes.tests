@@ -100,7 +100,7 @@ test "no recipe can be made in fewer drops than its par" {
   }
 }
 
-test "that search does find a recipe at its par" {
+test "trying every combination of drops finds a recipe at its par" {
   puzzle = book[5].puzzle
   expect can_make(puzzle.pattern, [Cup {}; 7], outcomes(puzzle.board), 2)
 }

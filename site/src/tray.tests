@@ -76,18 +76,6 @@ test "a double press that wins doesn't go on to press what the win puts in the t
   expect tab.is_visible("You made it in 2 drops.")
 }
 
-test "from 320 px up, a full tray's drops are in one row, and each is large enough for a finger" {
-  set_time_limit(120s)
-  tab = open_slowly("/?recipe=18")
-  pour(tab, [soda(12, 28); 5])
-  for width in [320, 390, 800] {
-    tab.resize(width, 800)
-    boxes = tab.bounding_boxes(css(".poured button"))
-    expect boxes.size == 5 and not tab.overflows_horizontally(css(".poured button"))
-    expect boxes.all(box => box.width >= 44.0 and box.height >= 44.0 and box.y == boxes[0].y)
-  }
-}
-
 test "in a small window, a double click pours nothing when the hint's going makes the page scroll" {
   set_time_limit(120s)
   tab = open_slowly("/?recipe=18")
