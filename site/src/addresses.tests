@@ -2,15 +2,21 @@
 import test_tabs { BrowserTab, css, open_tab }
 
 import ./playing {
-  QuietSpeaker, balances, fresh_cups, lemon, open_from_book, open_slowly, pour, stars_on_card, tray,
+  QuietSpeaker, balances, book_total, fresh_cups, lemon, open_from_book, open_slowly, pour, soda,
+  stars, stars_on_card, tray,
 }
 import ./recipes { book }
 import ./speaker { Speaker }
-import ./storage_keys { progress_key }
+import ./storage_keys { open_with, progress_key }
 
 with test_tabs, Speaker = QuietSpeaker {}
 
 fn series(tab: BrowserTab) -> Text { tab.texts(css("hgroup p")).join("") }
+
+// The list of results, with three stars for this many recipes from the start of the book.
+fn results_of_first(count: Int) -> Text {
+  `{"best":{` + book[..count].map(recipe => "\"{recipe.title}\":3").join(",") + `}}`
+}
 
 test "the page opens at the first recipe that hasn't been made" {
   tab = open_tab("/")
@@ -18,6 +24,41 @@ test "the page opens at the first recipe that hasn't been made" {
   expect tab.texts(css("h2")) == ["Half and half"]
   tab.visit("/")
   expect tab.texts(css("hgroup > *")) == ["Recipe 2 of 18", "Just a shaving"]
+}
+
+test "the plain address becomes that of the first gap in the book" {
+  tab = open_slowly("/?recipe=1")
+  pour(tab, [lemon(10, 30)])
+  open_from_book(tab, 3)
+  pour(tab, [lemon(7, 32)])
+  expect stars(tab) == 3
+  tab.visit("/")
+  expect series(tab) == "Recipe 2 of 18" and tab.address() == "/?recipe=2"
+}
+
+test "once every recipe has stars, the plain address becomes recipe 1's" {
+  tab = open_with(progress_key, results_of_first(18))
+  expect series(tab) == "Recipe 1 of 18" and tab.address() == "/?recipe=1"
+}
+
+test "in an address, the special outranks the workshop, then a friend's puzzle, then a recipe" {
+  expect series(open_tab("/?recipe=3&make&special")) == "March 1"
+  expect series(open_tab("/?recipe=3&puzzle=soup&make")) == "Free play"
+  expect open_tab("/?recipe=3&puzzle=soup").is_visible("That link has been spilled")
+  expect series(open_tab("/?from=a-friend&recipe=3")) == "Recipe 3 of 18"
+}
+
+test "the special's link is marked as current, until Back to the book opens the first gap" {
+  tab = open_slowly("/?recipe=1")
+  pour(tab, [lemon(10, 30)])
+  tab.click("Today's special")
+  expect tab.texts(css("[aria-current=page]")) == ["Today's special"]
+  pour(tab, [lemon(6, 19), soda(11, 28), soda(12, 56)])
+  expect balances(tab) == "0 +1 −1 −6 −3 −4 −4" and stars(tab) == 3
+
+  tab.click("Back to the book")
+  expect series(tab) == "Recipe 2 of 18" and tab.count(css("[aria-current]")) == 0
+  expect book_total(tab) == "3 of 54 stars"
 }
 
 test "an address that names no recipe opens the book where it was left" {
@@ -78,8 +119,7 @@ test "each place in a tab's history goes on showing the recipe that it first sho
     match step {
       :win_elsewhere => {
         made += 1
-        results = book[..made].map(recipe => "\"{recipe.title}\":3").join(",")
-        tab.store(:local, progress_key, `{"best":{` + results + `}}`)
+        tab.store(:local, progress_key, results_of_first(made))
       }
       :open(vague) => {
         tab.visit(vague.address)

@@ -1,6 +1,8 @@
 import test_tabs { open_tab, wait }
 
-import ./playing { QuietSpeaker, lemon, open_slowly, pour, soda }
+import ./playing {
+  QuietSpeaker, ask, balances, lemon, open_slowly, pour, soda, stars, stars_on_card,
+}
 import ./pouring { Drop }
 import ./storage_keys { muted_key, open_with }
 
@@ -76,4 +78,31 @@ test "with or without motion, each drop is heard when it's poured, and not when 
   landing: List<F64> = if is_still { [plop] } else { impacts }
   expect Speaker.play.calls.map(call => call.args.tone.seconds)
     == if is_muted { [] } else { landing + tune + tune }
+}
+
+fn fanfare_notes() -> Size {
+  Speaker.play.calls.count(call => call.args.tone.seconds == fanfare_note)
+}
+
+test "a one-star win has a fanfare of two notes, and a two-star win has one of three" {
+  tab = open_slowly("/?recipe=1")
+  ask(tab)
+  pour(tab, [lemon(1, 30), lemon(10, 30)])
+  expect balances(tab) == "0 0 +5 +6 0 0 0" and tab.is_visible("That's the one!")
+  expect fanfare_notes() == 2
+
+  tab.click("Play again")
+  ask(tab)
+  pour(tab, [lemon(10, 30)])
+  expect tab.is_visible("Nicely mixed!") and stars_on_card(tab) == 2
+  expect fanfare_notes() == 2 + 3
+}
+
+test "turning the sound off in one tab silences another" {
+  (first, second) = (open_tab("/?recipe=1"), open_tab("/?recipe=2"))
+  first.click("Turn the sound off")
+  expect second.is_visible("Turn the sound on")
+  pour(second, [soda(9, 37)])
+  expect balances(second) == "0 0 0 −8 −1 0 0" and stars(second) == 3
+  expect Speaker.play.calls.is_empty()
 }

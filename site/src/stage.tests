@@ -19,6 +19,12 @@ test "dragging aims the dropper, and just passing over the board doesn't" {
   expect tab.texts(css(".bulb text")) == ["30"]
 }
 
+test "a right click on the board doesn't aim" {
+  tab = open_tab("/?recipe=1")
+  tab.right_click(css("#picture"))
+  expect aimed_mark(tab) == 28 and tab.is_visible(css(".cue"))
+}
+
 test "the dropper stops at the ends of the ruler" {
   tab = open_tab("/")
   point_at_mark(tab, 10)

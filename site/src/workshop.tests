@@ -1,6 +1,8 @@
 import test_tabs { css, open_tab, wait }
 
-import ./playing { QuietSpeaker, balances, fresh_cups, lemon, load, pour, soda, tags }
+import ./playing {
+  QuietSpeaker, balances, book_total, fresh_cups, lemon, load, open_slowly, pour, soda, stars, tags,
+}
 import ./speaker { Speaker }
 
 with test_tabs, Speaker = QuietSpeaker {}
@@ -57,4 +59,20 @@ test "pressing a peg in the picture pulls that peg out" {
   expect (peg.y + peg.height / 2.0).is_near(button.y + button.height / 2.0, 1.0)
   tab.click("Peg in row 4, hole 9")
   expect tab.count(css(".peg")) == 9 and tab.count(css(".peg[transform='translate(500 436)']")) == 0
+}
+
+test "Try it opens a friend's puzzle, whose stars don't count even if it's just like a recipe" {
+  tab = open_slowly("/?make")
+  status = css(".recipe-card [role=status]")
+  expect tab.texts(status)
+    == ["Move the pegs, pour up to 4 drops, and dare a friend to match your colors."]
+  pour(tab, [lemon(12, 34)])
+  expect tab.texts(status)
+    == ["Your friend will get these pegs and these colors, and has to find the drops."]
+
+  tab.click("Try it")
+  expect tab.address() == "/?puzzle=0020005000a80154000001000c22"
+  expect tab.title() == "Homemade · Pink, Purple, Green"
+  pour(tab, [lemon(12, 34)])
+  expect stars(tab) == 3 and book_total(tab) == "0 of 54 stars"
 }
