@@ -10,9 +10,10 @@ import ./game { Game }
 import ./progress { Progress }
 import ./puzzles { Puzzle }
 import ./recipes { Recipe, book }
-import ./saved
+import ./saved_attempts
+import ./saved_draft
 import ./scores
-import ./shelf
+import ./sounds
 import ./speaker { Speaker, WebAudio }
 import ./special
 import ./workshop { Workshop }
@@ -28,10 +29,10 @@ const config = site.Config { base: "./" }
 claim never uses Storage.set except [
   scores.record_win,
   scores.save_again,
-  saved.toggle_sound,
-  saved.keep_draft,
-  shelf.write,
-  shelf.hold,
+  sounds.toggle_mute,
+  saved_draft.keep,
+  saved_attempts.write,
+  saved_attempts.hold,
 ]
 
 claim never uses Progress.record except [scores.record_win]
@@ -72,7 +73,7 @@ view Screen() {
 // An address that names no puzzle gives its place in the history to one that does. So a recipe is
 // shown only at its own address, and no later win can change what a reload or Back finds there.
 view Bookmark() {
-  task turn_to_recipe { router.replace(way_back()) }
+  task turn_to_recipe { router.replace(first_unmade_recipe()) }
 }
 
 fn requested_recipe() -> Int? {
@@ -107,7 +108,7 @@ view TodaysSpecial() {
   task tidy_up {
     restart on @today
 
-    shelf.discard_specials_before(@today)
+    saved_attempts.discard_specials_before(@today)
   }
 
   <Game
@@ -116,7 +117,7 @@ view TodaysSpecial() {
     recipe={@recipe}
     saved_as={special.name_for(@today)}
   >
-    <WayOn to={way_back()} label="Back to the book"/>
+    <WayOn to={first_unmade_recipe()} label="Back to the book"/>
   </Game>
 }
 
@@ -129,18 +130,20 @@ view FriendsPuzzle(code: Str) {
       recipe={Recipe { title: "Homemade", advice, puzzle }}
       saved_as={none}
     >
-      <WayOn to={way_back()} label="Try the recipes"/>
+      <WayOn to={first_unmade_recipe()} label="Try the recipes"/>
     </Game>
   } else {
     <main class="mishap panel">
       <h1>"That link has been spilled"</h1>
       <p>"It doesn't hold a whole puzzle. Ask whoever made it to send it again."</p>
-      <WayOn to={way_back()} label="Try the recipes"/>
+      <WayOn to={first_unmade_recipe()} label="Try the recipes"/>
     </main>
   }
 }
 
-fn way_back() -> Href { "?recipe={(scores.results.first_unmade() else 0) + 1}" }
+// Where a new player starts, and where anyone goes back to the book. If every recipe has been made,
+// it's the first.
+fn first_unmade_recipe() -> Href { "?recipe={(scores.results.first_unmade() else 0) + 1}" }
 
 view WayOn(to: Href, label: Str) {
   <a class="button primary" href={to} autofocus>{label}<Icon name={icons.arrow_right}/></a>

@@ -1,10 +1,10 @@
 // The panel that fills, nudges and squeezes the dropper.
 import icons { Icon }
 
-import ./kitchen { workbench }
 import ./chemistry { Liquid }
 import ./splitting { max_units }
 import ./wording
+import ./workbench { workbench }
 
 pub view Controls(bench: workbench) {
   <div class="dials {bench.loaded.liquid.name}">

@@ -3,8 +3,8 @@ import widgets/shortcuts
 import widgets/tooltips
 
 import ./keys
-import ./kitchen { workbench }
 import ./masthead { Masthead }
+import ./workbench { workbench }
 
 // This has to be the page's outermost element, to hear keys when nothing has the focus.
 pub view Frame(bench: workbench, children: view()) {

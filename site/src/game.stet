@@ -6,23 +6,23 @@ import ./falling { cup_count }
 import ./frame { Frame }
 import ./hinting { Hint, hint_for }
 import ./hints { Hints }
-import ./kitchen { workbench }
 import ./order { Order }
 import ./pouring { Pours }
 import ./puzzles { Puzzle, Win }
 import ./recipes { Recipe }
+import ./saved_attempts
 import ./scores
-import ./shelf
 import ./sounds
 import ./stage { Picture }
 import ./tray { Tray }
 import ./victory { Victory }
 import ./wording
+import ./workbench { workbench }
 
 // `saved_as` is the name under which a win and an unfinished attempt are remembered, if they're to
 // be. `children` is the way on, which is shown after a win.
 pub view Game(series: Str, recipe: Recipe, saved_as: Text?, children: view()) {
-  var opened = saved_as.map(name => shelf.open(name, recipe.puzzle)) else attempts.fresh
+  var opened = saved_as.map(name => saved_attempts.open(name, recipe.puzzle)) else attempts.fresh
   var pours = @opened.pours(recipe.puzzle)
   var hint: Hint? = none
   var was_hinted = @opened.was_hinted
@@ -42,7 +42,7 @@ pub view Game(series: Str, recipe: Recipe, saved_as: Text?, children: view()) {
     if @win is some(win) {
       if saved_as is some(name) {
         // The attempt goes first, which may make room for the stars.
-        shelf.keep(name, attempts.fresh)
+        saved_attempts.keep(name, attempts.fresh)
         scores.record_win(name, win)
       }
 
@@ -53,7 +53,7 @@ pub view Game(series: Str, recipe: Recipe, saved_as: Text?, children: view()) {
   // Call this only for a change, since it replaces whatever another tab has saved.
   fn keep_attempt() {
     name = saved_as else return
-    shelf.keep(name, Attempt { drops: @pours.drops, was_hinted: @was_hinted })
+    saved_attempts.keep(name, Attempt { drops: @pours.drops, was_hinted: @was_hinted })
   }
 
   fn keep_pours(pours: Pours) {

@@ -2,8 +2,8 @@
 import icons { Icon }
 
 import ./hinting { Hint }
-import ./kitchen { workbench }
 import ./wording
+import ./workbench { workbench }
 
 pub view Hints(bench: workbench, hint: Hint?, was_hinted: Bool, on.ask) {
   <div class="hints">

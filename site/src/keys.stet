@@ -1,7 +1,7 @@
 // The keyboard's commands. One list feeds both the keys and the help.
 import widgets/shortcuts { Command }
 
-import ./kitchen { workbench }
+import ./workbench { workbench }
 
 pub type Move =
   | left

@@ -5,13 +5,13 @@ import router
 import ./calendar
 import ./contents { Contents }
 import ./help { Help }
-import ./saved
+import ./sounds
 
 pub view Masthead() {
   var is_book_open = false
   var is_help_open = false
 
-  live sound_label = if saved.is_muted { "Turn the sound on" } else { "Turn the sound off" }
+  live sound_label = if sounds.is_muted { "Turn the sound on" } else { "Turn the sound off" }
 
   <header class="masthead">
     <img src="cabbage.svg" alt=""/>
@@ -24,9 +24,9 @@ pub view Masthead() {
       class="ghost icon"
       aria-label={@sound_label}
       data-tip={@sound_label}
-      on.click={saved.toggle_sound()}
+      on.click={sounds.toggle_mute()}
     >
-      <Icon name={if saved.is_muted { icons.volume_x } else { icons.volume_2 }}/>
+      <Icon name={if sounds.is_muted { icons.volume_x } else { icons.volume_2 }}/>
     </button>
     <button
       class="ghost icon"

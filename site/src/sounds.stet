@@ -1,7 +1,8 @@
-// The game's sounds, which are all made from short tones.
+// The game's sounds, which are all made from short tones, and the switch that turns them off.
+import storage
+
 import ./flight { Leg }
 import ./puzzles { Stars }
-import ./saved
 import ./speaker { Speaker, Tone }
 import ./splitting { Units }
 
@@ -12,6 +13,12 @@ const notes = [
 ]
 
 const fanfare = [523.3, 659.3, 784.0, 1046.5]
+
+live mute_slot = storage.slot("pink-purple-green.muted", false)
+
+pub live is_muted = @mute_slot.value
+
+pub fn toggle_mute() { @mute_slot.set(not @is_muted) }
 
 // A piece plinks on a peg, and plops into a cup.
 pub fn play_impact(leg: Leg) {
@@ -39,5 +46,5 @@ pub fn play_win(stars: Stars) {
 }
 
 fn play(tone: Tone) {
-  if not saved.is_muted { Speaker.play(tone) }
+  if not @is_muted { Speaker.play(tone) }
 }

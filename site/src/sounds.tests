@@ -59,7 +59,7 @@ const fanfare_note = 0.7
 test "with or without motion, each drop is heard when it's poured, and not when it's brought back" {
   set_time_limit(120s)
   is_still = each(true, false)
-  is_muted = each(true, false)
+  is_sound_off = each(true, false)
 
   // One drop misses the peg, one rolls off it, and the last is split and wins.
   (drop, impacts, tune): (Drop, List<F64>, List<F64>) = each(
@@ -70,14 +70,14 @@ test "with or without motion, each drop is heard when it's poured, and not when 
 
   tab = open_slowly("/?recipe=1", frame_rate: 20)
   tab.set_reduced_motion(is_still)
-  if is_muted { tab.click("Turn the sound off") }
+  if is_sound_off { tab.click("Turn the sound off") }
   pour(tab, [drop])
   for key in ["r", "z"] { tab.press(key) }
   wait(2s)
 
   landing: List<F64> = if is_still { [plop] } else { impacts }
   expect Speaker.play.calls.map(call => call.args.tone.seconds)
-    == if is_muted { [] } else { landing + tune + tune }
+    == if is_sound_off { [] } else { landing + tune + tune }
 }
 
 fn fanfare_notes() -> Size {

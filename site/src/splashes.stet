@@ -2,8 +2,8 @@
 // win.
 import ./dropper { Droplet }
 import ./flight { Leg, center_of, middle_of, splash_y }
-import ./kitchen { Fall }
 import ./pouring { Cups }
+import ./workbench { Fall }
 
 pub view Falling(fall: Fall) {
   <g class="falling {fall.flight.liquid.name}">

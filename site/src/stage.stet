@@ -1,5 +1,4 @@
 // The whole picture, across which the dropper is dragged.
-import ./kitchen { workbench }
 import ./dropper { DragCue, Dropper, Forecast, Ruler, Streams }
 import ./flight { Flight }
 import ./pegboard
@@ -7,6 +6,7 @@ import ./pouring { Mark, first_mark, last_mark, mark_spacing }
 import ./scenery
 import ./splashes { Falling, Fizz }
 import ./wording
+import ./workbench { workbench }
 
 // The pointer that's aiming, and where the dropper was before it came down.
 data Grip { pointer: Int, mark: Mark }

@@ -1,8 +1,8 @@
 // The drops that have been poured and those that are left, with the buttons that take them back.
 import icons { Icon }
 
-import ./kitchen { workbench }
 import ./wording
+import ./workbench { workbench }
 
 // If `has_spare`, the last drop is marked as one that shouldn't be needed. `marked` is the place of
 // the drop that a hint says to take out.

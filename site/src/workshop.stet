@@ -10,16 +10,16 @@ import ./controls { Controls }
 import ./designs { Design }
 import ./flight { center_of }
 import ./frame { Frame }
-import ./kitchen { workbench }
 import ./order { Order }
 import ./pegboard { Hole, Pegboard }
 import ./pouring { Drop }
 import ./puzzles { Puzzle }
-import ./saved
+import ./saved_draft
 import ./scenery
 import ./stage { Picture }
 import ./tray { Tray }
 import ./wording
+import ./workbench { workbench }
 
 const holes = pegboard.all_holes()
 
@@ -27,17 +27,17 @@ pub view Workshop() {
   var is_moving_pegs = false
 
   // This shows the saved draft itself, since a copy would miss what's done in another tab.
-  live design = saved.draft
+  live design = saved_draft.design
   live bench = workbench(@design.board, @design.pours(), none, on.change: keep_drops(value.drops))
   live can_send = Puzzle.of(@design.board, @design.drops) is not none
 
-  fn keep_drops(drops: [Drop]) { saved.keep_draft(Design { ..@design, drops }) }
+  fn keep_drops(drops: [Drop]) { saved_draft.keep(Design { ..@design, drops }) }
 
   fn toggle_peg(hole: Hole) {
     @bench.end_fall()
     var changed = copy @design
     changed.board.toggle(hole)
-    saved.keep_draft(changed)
+    saved_draft.keep(changed)
   }
 
   <Frame bench={@bench}>
