@@ -1,5 +1,5 @@
 // The recipe card, which says what the board beside it is for.
-import ./victory { StarRow }
+import ./star_row { StarRow }
 
 // `series` is the small line above the title, and `stars` is the best result so far.
 pub view Card(series: Str, title: Str, stars: Int = 0, children: view()) {

@@ -4,7 +4,7 @@ import widgets/dialog
 
 import ./recipes { book, chapter_size, chapter_titles }
 import ./scores
-import ./victory { StarRow }
+import ./star_row { StarRow }
 
 pub view Contents(on.close) {
   <dialog.Dialog class="book" aria-label="The recipe book" on.close={on.close()}>

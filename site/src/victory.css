@@ -1,19 +1,12 @@
 .victory { display: grid; gap: 0.3rem; justify-items: center; text-align: center }
-.victory .stars { font-size: 2.4rem }
-.victory .earned { animation: arrive 0.5s ease-out backwards }
+.victory :global(.stars) { font-size: 2.4rem }
+.victory :global(.earned) { animation: arrive 0.5s ease-out backwards }
 
 h3 { font-size: 1.5rem }
 p { text-wrap: balance }
 
 .onward { display: grid; grid-template-columns: auto 1fr; gap: 0.5rem; width: 100%; margin-top: 0.5rem }
 .onward > :global(*) { height: 3rem; padding-inline: 1.1rem; font-size: 1rem; white-space: normal }
-
-/* The fill tells an earned star from an unearned one, since a contrast theme gives both one color. */
-.stars { display: inline-flex; gap: 0.1em; color: var(--muted-foreground) }
-.stars span { display: flex }
-.stars :global(svg) { width: 1em; height: 1em; fill: none }
-.earned { color: var(--gold) }
-.earned :global(svg) { fill: currentColor }
 
 @media (max-width: 374px) { .onward > :global(*) { padding-inline: 0.6rem } }
 

@@ -1,7 +1,6 @@
 // What's shown in place of the controls once the cups match.
-import icons { Icon }
-
 import ./puzzles { Stars }
+import ./star_row { StarRow }
 
 // `children` is the way on to the next puzzle.
 pub view Victory(stars: Stars, drops_used: Size, par: Size, children: view(), on.replay) {
@@ -23,14 +22,4 @@ table praise(stars: Stars) -> Str {
   3    => "Chef's kiss!"
   2    => "Nicely mixed!"
   else => "That's the one!"
-}
-
-pub view StarRow(stars: Int) {
-  <span class="stars" role="img" aria-label="{stars} of 3 stars">
-    for star in 0..3 {
-      <span class.earned={star < stars} style.animation-delay="{star * 150}ms">
-        <Icon name={icons.star}/>
-      </span>
-    }
-  </span>
 }
