@@ -31,9 +31,7 @@ pub fn Attempt.pours(self, puzzle: Puzzle) -> Pours {
   require @drops.size <= puzzle.solution.size + 1
   claim result.drops == @drops and result.allowed == puzzle.solution.size + 1
 
-  var pours = puzzle.fresh_pours()
-  _ = pours.bring_back(@drops)
-  pours
+  Pours.of(puzzle.fresh_pours().allowed, @drops)
 }
 
 // Whatever is in a puzzle's tray, saving it and reading it back gives that very tray, and remembers

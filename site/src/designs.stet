@@ -12,10 +12,7 @@ pub data Design { board: Pegboard, drops: List<Drop> } where drops.size <= max_p
 pub fn Design.pours(self) -> Pours {
   claim result.drops == @drops and result.allowed == max_par
 
-  var pours = Pours(max_par)
-  for drop in @drops { _ = pours.add(drop) }
-
-  pours
+  Pours.of(max_par, @drops)
 }
 
 // The code is hex. It has two bytes for each row, with a bit for each hole, then a count of the

@@ -117,6 +117,14 @@ pub fn Pours.new(allowed: Size) -> Pours {
   Pours { allowed, drops: [] }
 }
 
+// A tray that already holds these drops.
+pub fn Pours.of(allowed: Size, drops: [Drop]) -> Pours {
+  require drops.size <= allowed
+  claim result.allowed == allowed and result.drops == drops
+
+  Pours { allowed, drops }
+}
+
 pub fn Pours.left(self) -> Size {
   claim result + @drops.size == @allowed
 
