@@ -2,8 +2,9 @@
 // saves anything else can't reach their slot.
 import storage
 
-import ./progress { Progress, receipt_prefix }
+import ./progress { Progress }
 import ./puzzles { Win }
+import ./receipts { receipt_prefix }
 
 const stars_key = "pink-purple-green.progress"
 
@@ -27,9 +28,9 @@ fn stored_receipts() -> List<Text> {
   Storage.keys(:local).filter(key => key.starts_with(receipt_prefix))
 }
 
-pub fn record_win(title: Str, win: Win) {
-  @won_this_visit.record(title, win)
-  @progress_slot.change(it => it.record(title, win))
+pub fn record_win(name: Str, win: Win) {
+  @won_this_visit.record(name, win)
+  @progress_slot.change(it => it.record(name, win))
   if @progress_slot.has_failed { save_again() } else { leave_receipts() }
 }
 
