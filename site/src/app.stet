@@ -24,11 +24,11 @@ const config = site.Config { base: "./" }
 
 // These cover every handler and task, including any that's added later. Only these functions write
 // to the browser's storage. Stars are recorded only by the one that takes a Win, and only in a
-// game. They're merged only by the one that tries a failed save again, and receipts are redeemed
-// only where the saved stars are read.
+// game. They're merged only by the one that finishes a save, and receipts are redeemed only where
+// the saved stars are read.
 claim never uses Storage.set except [
   scores.record_win,
-  scores.save_again,
+  scores.finish_saving,
   sounds.toggle_mute,
   saved_draft.keep,
   saved_attempts.write,
@@ -36,8 +36,8 @@ claim never uses Storage.set except [
 ]
 
 claim never uses Progress.record except [scores.record_win]
-claim never uses Progress.merge except [scores.save_again]
-claim never uses Progress.redeem except [scores.all_results]
+claim never uses Progress.merge except [scores.finish_saving]
+claim never uses Progress.redeem except [scores.list_with_receipts]
 claim never uses scores.record_win except [Game]
 
 view Page() {
