@@ -12,6 +12,7 @@ import ./puzzles { Puzzle }
 import ./recipes { Recipe, book }
 import ./saved_attempts
 import ./saved_draft
+import ./saved_game { SavedGame }
 import ./scores
 import ./sounds
 import ./speaker { Speaker, WebAudio }
@@ -24,8 +25,8 @@ const config = site.Config { base: "./" }
 
 // These cover every handler and task, including any that's added later. Only these functions write
 // to the browser's storage. Stars are recorded only by the one that takes a Win, and only in a
-// game. They're merged only by the one that finishes a save, and receipts are redeemed only where
-// the saved stars are read.
+// saved game. They're merged only by the one that finishes a save, and receipts are redeemed only
+// where the saved stars are read.
 claim never uses Storage.set except [
   scores.record_win,
   scores.finish_saving,
@@ -38,7 +39,7 @@ claim never uses Storage.set except [
 claim never uses Progress.record except [scores.record_win]
 claim never uses Progress.merge except [scores.finish_saving]
 claim never uses Progress.redeem except [scores.list_with_receipts]
-claim never uses scores.record_win except [Game]
+claim never uses scores.record_win except [SavedGame]
 
 view Page() {
   // Back can wake this page from the browser's cache, with all that leaving should have ended, and
@@ -82,17 +83,17 @@ fn requested_recipe() -> Int? {
 }
 
 view BookRecipe(index: Int) {
-  <Game
+  <SavedGame
     series="Recipe {index + 1} of {book.size}"
     recipe={book[index]}
-    saved_as={book[index].title}
+    name={book[index].title}
   >
     if index + 1 < book.size {
       <WayOn to="?recipe={index + 2}" label="Next recipe"/>
     } else {
       <WayOn to="?special" label="Try the special"/>
     }
-  </Game>
+  </SavedGame>
 }
 
 view TodaysSpecial() {
@@ -111,25 +112,21 @@ view TodaysSpecial() {
     saved_attempts.discard_specials_before(@today)
   }
 
-  <Game
+  <SavedGame
     key={@today}
     series="{time.month_names[@today.month - 1]} {@today.day}"
     recipe={@recipe}
-    saved_as={special.name_for(@today)}
+    name={special.name_for(@today)}
   >
     <WayOn to={first_unmade_recipe()} label="Back to the book"/>
-  </Game>
+  </SavedGame>
 }
 
 view FriendsPuzzle(code: Str) {
   if Design.from_code(code) is some(design)
       and Puzzle.of(design.board, design.drops) is some(puzzle) {
     advice = "Someone poured these colors on this very board, so it can be done."
-    <Game
-      series="From a friend"
-      recipe={Recipe { title: "Homemade", advice, puzzle }}
-      saved_as={none}
-    >
+    <Game series="From a friend" recipe={Recipe { title: "Homemade", advice, puzzle }}>
       <WayOn to={first_unmade_recipe()} label="Try the recipes"/>
     </Game>
   } else {

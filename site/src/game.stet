@@ -1,116 +1,70 @@
-// Plays one puzzle.
+// The screen on which one puzzle is played.
 import ./attempts { Attempt }
 import ./card { Card }
 import ./controls { Controls }
 import ./falling { cup_count }
 import ./frame { Frame }
-import ./hinting { Hint, hint_for }
 import ./hints { Hints }
 import ./order { Order }
-import ./pouring { Pours }
+import ./play { play }
 import ./puzzles { Puzzle, Win }
 import ./recipes { Recipe }
-import ./saved_attempts
-import ./scores
-import ./sounds
 import ./stage { Picture }
 import ./tray { Tray }
 import ./victory { Victory }
 import ./wording
 import ./workbench { workbench }
 
-// `saved_as` is the name under which a win and an unfinished attempt are remembered, if they're to
-// be. `children` is the way on, which is shown after a win.
-pub view Game(series: Str, recipe: Recipe, saved_as: Text?, children: view()) {
-  var opened = saved_as.map(name => saved_attempts.open(name, recipe.puzzle)) else attempts.fresh
-  var pours = @opened.pours(recipe.puzzle)
-  var hint: Hint? = none
-  var was_hinted = @opened.was_hinted
-
-  // A puzzle opens without a sound, even if it opens on a win.
-  var is_as_opened = true
-
-  live puzzle = recipe.puzzle
-  live bench = workbench(@puzzle.board, @pours, @puzzle.pattern, on.change: keep_pours(value))
-  live win = if @bench.is_falling { none } else { Win.of(@puzzle, @pours.drops, @was_hinted) }
-
-  live best = saved_as.map(name => scores.results.stars_of(name)) else 0
-
-  task celebrate {
-    restart on @win
-
-    if @win is some(win) {
-      if saved_as is some(name) {
-        // The attempt goes first, which may make room for the stars.
-        saved_attempts.keep(name, attempts.fresh)
-        scores.record_win(name, win)
-      }
-
-      if not @is_as_opened { sounds.play_win(win.stars) }
-    }
-  }
-
-  // Call this only for a change, since it replaces whatever another tab has saved.
-  fn keep_attempt() {
-    name = saved_as else return
-    saved_attempts.keep(name, Attempt { drops: @pours.drops, was_hinted: @was_hinted })
-  }
-
-  fn keep_pours(pours: Pours) {
-    if pours == @pours { return }
-    @pours = pours
-    @is_as_opened = false
-    keep_attempt()
-
-    // A hint is only good for the drops that it was given for.
-    @hint = none
-  }
-
-  fn ask_for_hint() {
-    if @bench.is_falling { return }
-    given = hint_for(@puzzle, @pours.drops) else return
-    @hint = given
-    if given is :pour(drop, _) { @bench.load(drop) }
-    if not @was_hinted {
-      @was_hinted = true
-      keep_attempt()
-    }
-  }
+// This saves nothing, which is left to SavedGame. `best` is the most stars earned so far, and
+// `children` is the way on, which is shown after a win.
+pub view Game(
+  series: Str,
+  recipe: Recipe,
+  opened: Attempt = attempts.fresh,
+  best: Int = 0,
+  children: view(),
+  on.change: Attempt,
+  on.win: Win,
+) {
+  live playing = play(recipe.puzzle, opened, on.change: on.change(value), on.win: on.win(value))
 
   fn replay() {
-    // The hint is forgotten first, since emptying the cups saves the attempt.
-    @was_hinted = false
-    @bench.reset()
+    @playing.replay()
     Window.focus("picture")
   }
 
-  <Frame bench={@bench}>
-    <Card series={series} title={recipe.title} stars={@best}>
+  <Frame bench={@playing.bench}>
+    <Card series={series} title={recipe.title} stars={best}>
       <p>{recipe.advice}</p>
-      <Status bench={@bench} puzzle={@puzzle}/>
+      <Status bench={@playing.bench} puzzle={recipe.puzzle}/>
     </Card>
-    <div class="stage" class.solved={@bench.is_solved}>
-      <Picture bench={@bench}/>
-      <Order pattern={@puzzle.pattern} cups={@bench.cups}/>
+    <div class="stage" class.solved={@playing.bench.is_solved}>
+      <Picture bench={@playing.bench}/>
+      <Order pattern={recipe.puzzle.pattern} cups={@playing.bench.cups}/>
     </div>
     <section class="controls panel">
-      if @win is some(win) {
+      if @playing.win is some(win) {
         <Victory
           stars={win.stars}
           drops_used={win.drops.size}
-          par={@puzzle.par()}
+          par={recipe.puzzle.par()}
           on.replay={replay()}
         >
           children()
         </Victory>
       } else {
-        <Controls bench={@bench}/>
+        <Controls bench={@playing.bench}/>
         <Tray
-          bench={@bench}
+          bench={@playing.bench}
           has_spare={true}
-          marked={if @hint is some(:take_out(place)) { place } else { none }}
+          marked={if @playing.hint is some(:take_out(place)) { place } else { none }}
         />
-        <Hints bench={@bench} hint={@hint} was_hinted={@was_hinted} on.ask={ask_for_hint()}/>
+        <Hints
+          bench={@playing.bench}
+          hint={@playing.hint}
+          was_hinted={@playing.attempt.was_hinted}
+          on.ask={@playing.ask_for_hint()}
+        />
       }
     </section>
   </Frame>

@@ -87,9 +87,10 @@ pub helper workbench(pegs: Pegboard, poured: Pours, goal: Pattern?, on.change: P
     end_fall()
   }
 
-  // Leaves fresh cups, nothing to bring back, and the dropper as it first was.
+  // Leaves nothing to bring back, and the dropper as it first was. The drops are the owner's to
+  // clear.
   pub fn reset() {
-    start_over()
+    end_fall()
     @cleared = []
     @loaded = first_drop
     @has_aimed = false
