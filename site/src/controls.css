@@ -36,8 +36,3 @@
   .bottle { gap: 0.3rem; padding-inline: 0.25rem }
   .trigger .primary { padding-inline: 0.3rem }
 }
-
-@media (min-width: 800px) and (height >= 34rem) {
-  .dials { gap: 0.9rem }
-  .bottle { padding-block: 0.7rem }
-}

@@ -21,13 +21,4 @@ nav > * {
 
 nav > :hover, nav > [aria-current] { border-color: var(--primary); color: var(--primary-text) }
 
-/* It's this narrow on a small phone, and beside the board on one that's on its side. */
-@media (max-width: 374px), (orientation: landscape) and (min-width: 640px) and ((max-width: 799px) or (height < 34rem)) {
-  nav :global(svg) { display: none }
-}
-
-@media (min-width: 800px) and (height >= 34rem) {
-  header { row-gap: 0.7rem }
-  img { width: 2.3rem }
-  h1 { font-size: 1.55rem }
-}
+@media (max-width: 374px) { nav :global(svg) { display: none } }
